@@ -1,0 +1,107 @@
+// The Reed-Solomon code. Shards are numbered from 0, data first, and each has its own point in the
+// field. A column checks if, for every i below the number of parity shards, its bytes add up to
+// zero when each is weighted by the i-th power of its shard's point. The same then holds for
+// weights from any polynomial of such a degree, and one with a root at a shard's point leaves that
+// shard out.
+import ./field
+import ./matrix { Matrix }
+
+// Each shard needs a nonzero point of its own.
+pub const max_shards = field.nonzero_count
+
+pub type Shard = Int where 0 <= it < max_shards
+pub type ShardCount = Int where 1 <= it < max_shards
+
+pub data Code { data_shards: ShardCount, parity_shards: ShardCount }
+  where data_shards + parity_shards <= max_shards, "there can't be more than 255 shards"
+
+pub fn Code.shard_count(self) -> Size { @data_shards + @parity_shards }
+
+// The first shard has the highest power, as is usual, so that the parity matches other encoders'.
+pub fn Code.point(self, shard: Shard) -> u8 { field.power_of_two(@shard_count() - 1 - shard) }
+
+// Fills in the parity rows from the data rows.
+pub fn Code.encode(self, edit shards: Matrix) {
+  @rebuild(edit shards, List.filled_by(@parity_shards, index => Shard(@data_shards + index)))
+}
+
+// Replaces the rows of the unknown shards with what the other rows imply.
+pub fn Code.rebuild(self, edit shards: Matrix, unknown: [Shard]) {
+  require shards.height == @shard_count(), unknown.size <= @parity_shards
+
+  weights = List.filled_by(@shard_count(), shard => @weight(shard, unknown))
+  known = @shards_except(unknown)
+  var row = List.filled(shards.width, u8(0))
+  for target in unknown {
+    // Dividing out the target's own root gives a check in which it's the only unknown.
+    row.fill(0)
+    for source in known {
+      weight = field.divide(weights[source], @point(source) ^ @point(target))
+      field.add_scaled(edit row, shards.row(source), field.divide(weight, weights[target]))
+    }
+
+    shards.row(target).copy_from(row)
+  }
+}
+
+fn Code.shards_except(self, left_out: [Shard]) -> List<Shard> {
+  List.filled_by(@shard_count(), shard => Shard(shard)).filter(shard => not left_out.has(shard))
+}
+
+// The product of the differences between a shard's point and those of the other shards in `roots`.
+fn Code.weight(self, shard: Shard, roots: [Shard]) -> u8 {
+  var product = u8(1)
+  for root in roots {
+    if root != shard {
+      product = field.multiply(product, @point(shard) ^ @point(root))
+    }
+  }
+
+  product
+}
+
+// The parity checks that leave out the missing shards, each of which costs one check. Each row of
+// `weights` is the one above it, times the shards' points.
+pub type Checks {
+  pub readonly code: Code,
+  pub readonly missing: List<Shard>,
+  pub readonly weights: Matrix,
+}
+
+// Returns none if too many shards are missing to rebuild them.
+pub fn Code.checks(self, missing: [Shard]) -> Checks? {
+  count = try Size.of(@parity_shards - missing.size)
+  var weights = Matrix.zeros(count, @shard_count())
+  for shard in @shards_except(missing) {
+    var weight = @weight(shard, missing)
+    for check in 0..count {
+      weights.row(check)[shard] = weight
+      weight = field.multiply(weight, @point(shard))
+    }
+  }
+
+  Checks { code: self, missing, weights }
+}
+
+pub fn Checks.count(self) -> Size { @weights.height }
+
+// Returns each check's sum for each column. These depend only on the damage, and not on the data.
+pub fn Checks.syndromes(self, shards: Matrix) -> Matrix { @weights.times(shards) }
+
+// A locator is a polynomial, lowest term first and ending in 1, whose roots are the points of the
+// wrong shards. Returns those shards, or none unless each root is a different shard that's present.
+pub fn Checks.locate(self, locator: [u8]) -> List<Shard>? {
+  require 1 <= locator.size <= @count()
+
+  var values = [u8(0); max_shards]
+  for power, coefficient in locator {
+    field.add_scaled(edit values[..@weights.width], @weights.row(power), coefficient)
+  }
+
+  var shards = List<Shard>()
+  for shard, weight in @weights.row(0) {
+    if values[shard] == 0 and weight != 0 { shards.push(shard) }
+  }
+
+  if shards.size == locator.size - 1 { shards } else { none }
+}
