@@ -1,18 +1,5 @@
 import random
-
-// Multiplies two polynomials over GF(2), and takes the remainder by long division.
-fn plain_product(a: u8, b: u8) -> u8 {
-  var product = 0
-  for bit in 0..8 {
-    if (b >> bit) & 1 == 1 { product ^= Int(a) << bit }
-  }
-
-  for bit in reverse 8..15 {
-    if (product >> bit) & 1 == 1 { product ^= 0x11d << (bit - 8) }
-  }
-
-  u8(product)
-}
+import ./model { plain_product }
 
 test "every product matches long multiplication, and dividing undoes it" {
   for a in 0..256 {

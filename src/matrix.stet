@@ -10,6 +10,10 @@ pub fn Matrix.zeros(height: Size, width: Size) -> Matrix {
 
 pub fn Matrix.row(self, index: Size) -> edit [u8] { @cells[index * @width..(index + 1) * @width] }
 
+pub fn Matrix.column(self, index: Size) -> List<u8> {
+  List.filled_by(@height, row => @row(row)[index])
+}
+
 // Returns a copy of the columns from `start` up to `end`.
 pub fn Matrix.columns(self, start: Size, end: Size) -> Matrix {
   var cells = List<u8>()

@@ -6,8 +6,7 @@ import ./samples { SmallCode, checks_of, shuffled_shards }
 fn syndromes_of(checks: Checks, damage: [Correction]) -> List<u8> {
   var column = Matrix.zeros(checks.code.shard_count(), 1)
   for wrong in damage { column.row(wrong.shard)[0] = wrong.difference }
-  sums = checks.syndromes(column)
-  List.filled_by(checks.count(), check => sums.row(check)[0])
+  checks.syndromes(column).column(0)
 }
 
 fn expect_found(code: Code, missing: Size, wrong: Size, edit rng: random.Rng) {
