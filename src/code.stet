@@ -83,6 +83,11 @@ pub fn Code.checks(self, missing: [Shard]) -> Checks? {
   Checks { code: self, missing, weights }
 }
 
+pub fn Code.failing_columns(self, shards: Matrix) -> List<Size> {
+  checks = @checks([]) else panic("no shard is missing")
+  checks.syndromes(shards).nonzero_columns()
+}
+
 pub fn Checks.count(self) -> Size { @weights.height }
 
 // Returns each check's sum for each column. These depend only on the damage, and not on the data.

@@ -30,6 +30,8 @@ pub fn Matrix.set_columns(edit self, start: Size, columns: Matrix) {
   }
 }
 
+pub fn Matrix.is_zero(self) -> Bool { first_nonzero(@cells) == @cells.size }
+
 pub fn Matrix.nonzero_columns(self) -> List<Size> {
   var merged = List.filled(@width, u8(0))
   for index in 0..@height { merge_bits(edit merged, @row(index)) }
