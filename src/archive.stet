@@ -1,5 +1,6 @@
 // An archive is a folder with a file for each shard, and a manifest that gives their number and
 // size. This is the only module that writes, and all that it writes is new files in a new folder.
+import error
 import file_details
 import io
 import json { Json }
@@ -23,16 +24,83 @@ pub fn shard_name(code: Code, shard: Shard) -> Text {
   "parity-{(shard - code.data_shards).zero_pad(3)}"
 }
 
+pub fn shard_named(code: Code, name: Str) -> Shard? {
+  for shard in 0..code.shard_count() {
+    if shard_name(code, shard) == name { return shard }
+  }
+
+  none
+}
+
+// An archive that's open for reading. A shard that has no file counts as an empty one.
+pub type Source {
+  pub readonly manifest: Manifest,
+  pub readonly sizes: List<Size>,
+  shards: List<io.File?>,
+}
+
+pub fn Source.open(folder: Path) -> Source {
+  manifest = json.decode<Manifest>(io.read("{folder}/{manifest_name}")) catch json.Error(problem) {
+    fail error.other("{manifest_name} isn't valid: {problem}")
+  }
+
+  var shards = List<io.File?>(), sizes = List<Size>()
+  for shard in 0..manifest.code.shard_count() {
+    file = open_if_present("{folder}/{shard_name(manifest.code, shard)}")
+    sizes.push(if file is some(present) { present.size() } else { 0 })
+    shards.push(file)
+  }
+
+  // The manifest has no parity, so this is all that vouches for it.
+  if not sizes.has(manifest.shard_bytes()) {
+    fail error.other("no shard has the {manifest.shard_bytes()} bytes that {manifest_name} implies")
+  }
+
+  Source { manifest, sizes, shards }
+}
+
+fn open_if_present(path: Path) -> io.File? {
+  open_regular_file(path) catch io.Error { reason: :missing, .. } { return none }
+}
+
+// Refuses anything else, such as a pipe, since its size wouldn't say how much it holds.
+pub fn open_regular_file(path: Path) -> io.File {
+  file = io.open(path)
+  match file.stat().kind {
+    :file => file
+    :folder => fail file.error(:is_folder)
+    else => fail file.error(:not_file)
+  }
+}
+
+// Fills `bytes` from a part of the file that was there when it was opened.
+pub fn read_into(edit bytes: [u8], file: io.File, offset: Size) {
+  if file.read_at(offset, edit bytes) < bytes.size { fail file.error(:changed) }
+}
+
+// Reads the columns from `start` up to `end`. Bytes that a shard lacks are read as zeros.
+pub fn Source.read(self, start: Size, end: Size) -> Matrix {
+  var stripe = Matrix.zeros(@shards.size, end - start)
+  for shard, size in @sizes {
+    if @shards[shard] is some(file) and size > start {
+      read_into(edit stripe.row(shard)[..min(end, size) - start], file, start)
+    }
+  }
+
+  stripe
+}
+
 // An archive that's being written. It has no manifest until it's finished, so one that was cut
 // short can't be mistaken for a whole one.
-pub type Draft { folder: Path, manifest: Manifest, shards: List<io.File> }
+pub type Draft { folder: io.Folder, manifest: Manifest, shards: List<io.File> }
 
 // Fails if anything already has the folder's name.
-pub fn Draft.create(folder: Path, manifest: Manifest) -> Draft {
-  file_details.make_folder(folder, 0o777)
+pub fn Draft.create(path: Path, manifest: Manifest) -> Draft {
+  file_details.make_folder(path, 0o777)
+  folder = io.Folder.open_to_edit(path)
   var shards = List<io.File>()
   for shard in 0..manifest.code.shard_count() {
-    shards.push(io.create_new("{folder}/{shard_name(manifest.code, shard)}", none))
+    shards.push(folder.create_new(shard_name(manifest.code, shard), none))
   }
 
   Draft { folder, manifest, shards }
@@ -44,6 +112,6 @@ pub fn Draft.write(self, start: Size, stripe: Matrix) {
 
 pub fn Draft.finish(take self) {
   for file in @shards { file.sync() }
-  io.sync(@folder)
-  io.save_new("{@folder}/{manifest_name}", "{json.encode(@manifest)}\n")
+  @folder.sync()
+  @folder.save_new(manifest_name, "{json.encode(@manifest)}\n")
 }

@@ -1,6 +1,8 @@
 import cli
+import error
 import file_details
 import io
+import ./archive { Source }
 import ./code { Code, ShardCount, max_shards }
 import ./simulation
 
@@ -9,18 +11,22 @@ import ./simulation
 claim never uses files except [
   files.read,
   file_details.make_folder,
-  io.create_new,
-  io.save_new,
+  io.Folder.open_to_edit,
+  io.Folder.create_new,
+  io.Folder.save_new,
   io.File.write_at,
   io.File.sync,
-  io.sync,
+  io.Folder.sync,
 ]
 
 const exit_trouble: u8 = 2
 
 // Finds and repairs silently wrong shards in a Reed-Solomon archive that has no checksums.
 type Command =
-  | encode(file: cli.File, EncodeOptions)  // split a file into simulated discs
+  | encode(file: cli.File, EncodeOptions)                   // split a file into simulated discs
+  | age(archive: cli.File, shards: ShardNames, AgeOptions)  // make a copy with some shards spoiled
+
+type ShardNames = List<Text> where it.size > 0
 
 data EncodeOptions {
   out: cli.File,                  // the new folder for the archive
@@ -28,10 +34,23 @@ data EncodeOptions {
   parity_shards: ShardCount = 6,  // how many hold parity
 } where data_shards + parity_shards <= max_shards, "there can't be more than 255 shards"
 
+data AgeOptions {
+  out: cli.File,    // the new folder for the spoiled copy
+  start: Size = 0,  // the offset of the first byte to spoil
+  length: Size?,    // how many bytes to spoil, if not all the rest
+  seed: Int = 1,    // chooses the wrong values
+}
+
 Command is cli.Cli
+AgeOptions is cli.Cli { out as "--out FOLDER" }
 
 EncodeOptions is cli.Cli {
   out as "--out FOLDER", data_shards as "--data N", parity_shards as "--parity N"
+}
+
+fn open_to_copy(folder: Path, out: Path) -> Source {
+  if io.is_within(out, folder) { fail error.other("--out has to be outside the archive") }
+  Source.open(folder)
 }
 
 fn run(command: Command) -> u8 {
@@ -39,6 +58,17 @@ fn run(command: Command) -> u8 {
     :encode(file, options) => {
       code = Code { data_shards: options.data_shards, parity_shards: options.parity_shards }
       simulation.encode(file.path(), code, options.out.path())
+    }
+    :age(folder, shard_names, options) => {
+      burst = simulation.Burst {
+        shard_names,
+        start: options.start,
+        length: options.length,
+        seed: options.seed,
+      }
+
+      out = options.out.path()
+      simulation.age(open_to_copy(folder.path(), out), burst, out)
     }
   }
 

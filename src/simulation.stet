@@ -1,17 +1,13 @@
 // Makes simulated discs to try repairs on.
-import io
-import ./archive { Draft, Manifest, stripe_columns }
-import ./code { Code }
+import error
+import random
+import ./archive { Draft, Manifest, Source, stripe_columns }
+import ./code { Code, Shard }
 import ./matrix { Matrix }
 
 // Splits a file into the data shards of a new archive, and adds their parity.
 pub fn encode(file: Path, code: Code, out: Path) {
-  content = io.open(file)
-  kind = content.stat().kind
-  if kind is not :file {
-    fail content.error(if kind is :folder { :is_folder } else { :not_file })
-  }
-
+  content = archive.open_regular_file(file)
   manifest = Manifest { code, content_bytes: content.size() }
   shard_bytes = manifest.shard_bytes()
   draft = Draft.create(out, manifest)
@@ -22,12 +18,48 @@ pub fn encode(file: Path, code: Code, out: Path) {
       if offset >= manifest.content_bytes { break }
 
       wanted = min(stripe.width, manifest.content_bytes - offset)
-      if content.read_at(offset, edit stripe.row(shard)[..wanted]) < wanted {
-        fail content.error(:changed)
-      }
+      archive.read_into(edit stripe.row(shard)[..wanted], content, offset)
     }
 
     code.encode(edit stripe)
+    draft.write(start, stripe)
+  }
+
+  draft.finish()
+}
+
+// Damage to the same run of bytes in several shards. With no length, it runs to their end.
+pub data Burst { shard_names: List<Text>, start: Size, length: Size?, seed: Int }
+
+// Copies an archive, and changes every byte of the burst to some other value at random.
+pub fn age(source: Source, burst: Burst, out: Path) {
+  shard_bytes = source.manifest.shard_bytes()
+  if source.sizes.any(size => size != shard_bytes) {
+    fail error.other("an archive can't be aged if a shard is missing or has the wrong size")
+  }
+
+  burst_end = if burst.length is some(length) { burst.start + length } else { shard_bytes }
+  if not burst.start <= burst_end <= shard_bytes {
+    fail error.other("the damage doesn't fit in a shard, which has {shard_bytes} bytes")
+  }
+
+  var victims = Set<Shard>()
+  for name in burst.shard_names {
+    shard = archive.shard_named(source.manifest.code, name)
+    victims.add(shard else fail error.other("the archive has no shard named {name}"))
+  }
+
+  var rng = random.new(burst.seed)
+  draft = Draft.create(out, source.manifest)
+  for start in 0..shard_bytes by stripe_columns {
+    end = min(start + stripe_columns, shard_bytes)
+    var stripe = source.read(start, end)
+    for shard in victims {
+      for column in max(start, burst.start)..min(end, burst_end) {
+        stripe.row(shard)[column - start] ^= u8(1 + rng.below(255))
+      }
+    }
+
     draft.write(start, stripe)
   }
 
