@@ -1,5 +1,5 @@
 // An archive is a folder with a file for each shard, and a manifest that gives their number and
-// size. This is the only module that writes, and all that it writes is new files in a new folder.
+// size. This is the only module that creates files, and it puts them all in a new folder.
 import error
 import file_details
 import io
@@ -41,7 +41,7 @@ pub type Source {
 
 pub fn Source.open(folder: Path) -> Source {
   manifest = json.decode<Manifest>(io.read("{folder}/{manifest_name}")) catch json.Error(problem) {
-    fail error.other("{manifest_name} isn't valid: {problem}")
+    fail error.other("archive.json isn't valid: {problem}")
   }
 
   var shards = List<io.File?>(), sizes = List<Size>()
@@ -53,7 +53,7 @@ pub fn Source.open(folder: Path) -> Source {
 
   // The manifest has no parity, so this is all that vouches for it.
   if not sizes.has(manifest.shard_bytes()) {
-    fail error.other("no shard has the {manifest.shard_bytes()} bytes that {manifest_name} implies")
+    fail error.other("no shard has the {manifest.shard_bytes()} bytes that archive.json implies")
   }
 
   Source { manifest, sizes, shards }
@@ -109,6 +109,9 @@ pub fn Draft.create(path: Path, manifest: Manifest) -> Draft {
 pub fn Draft.write(self, start: Size, stripe: Matrix) {
   for shard, file in @shards { file.write_at(start, stripe.row(shard)) }
 }
+
+// Creates a file beside the shards, which the caller has to sync before finishing.
+pub fn Draft.create_file(self, name: Str) -> io.File { @folder.create_new(name, none) }
 
 pub fn Draft.finish(take self) {
   for file in @shards { file.sync() }

@@ -4,6 +4,8 @@ import file_details
 import io
 import ./archive { Source }
 import ./code { Code, ShardCount, max_shards }
+import ./damage_map { DamageMap }
+import ./repair
 import ./simulation
 
 // Nothing that exists can be overwritten, renamed or removed, since the only way left to get a file
@@ -19,14 +21,22 @@ claim never uses files except [
   io.Folder.sync,
 ]
 
+const exit_unrepaired: u8 = 1
 const exit_trouble: u8 = 2
+const exit_less_certain: u8 = 3
 
 // Finds and repairs silently wrong shards in a Reed-Solomon archive that has no checksums.
 type Command =
-  | encode(file: cli.File, EncodeOptions)                   // split a file into simulated discs
+  | repair(archive: cli.File, RepairOptions)  // write a repaired copy, with a damage map
+  | encode(file: cli.File, EncodeOptions)  // split a file into simulated discs
   | age(archive: cli.File, shards: ShardNames, AgeOptions)  // make a copy with some shards spoiled
 
 type ShardNames = List<Text> where it.size > 0
+
+data RepairOptions {
+  out: cli.File,                        // the new folder for the repaired copy
+  window: repair.WindowColumns = 4096,  // how many columns to decode together
+}
 
 data EncodeOptions {
   out: cli.File,                  // the new folder for the archive
@@ -42,6 +52,7 @@ data AgeOptions {
 }
 
 Command is cli.Cli
+RepairOptions is cli.Cli { out as "--out FOLDER" }
 AgeOptions is cli.Cli { out as "--out FOLDER" }
 
 EncodeOptions is cli.Cli {
@@ -53,8 +64,30 @@ fn open_to_copy(folder: Path, out: Path) -> Source {
   Source.open(folder)
 }
 
+// The exit code and the last line of a repair, which go by its worst window.
+fn conclusion(map: DamageMap) -> (u8, Text) {
+  if map.has(:doubtful) or map.has(:lost) {
+    (exit_unrepaired, "Some damage couldn't be repaired.")
+  } else if map.has(:less_certain) or map.has(:unchecked) {
+    (exit_less_certain, "Every column now checks, but some repairs are less certain.")
+  } else if map.has(:repaired) {
+    (0, "All damage was within the ordinary limit, and has been repaired.")
+  } else {
+    (0, "No damage was found.")
+  }
+}
+
+fn run_repair(folder: Path, options: RepairOptions) -> u8 {
+  source = open_to_copy(folder, options.out.path())
+  map = repair.repair_archive(source, options.window, options.out.path())
+  (exit_code, last_line) = conclusion(map)
+  Console.print(map.summary() + last_line)
+  exit_code
+}
+
 fn run(command: Command) -> u8 {
   match command {
+    :repair(folder, options) => return run_repair(folder.path(), options)
     :encode(file, options) => {
       code = Code { data_shards: options.data_shards, parity_shards: options.parity_shards }
       simulation.encode(file.path(), code, options.out.path())
@@ -67,8 +100,8 @@ fn run(command: Command) -> u8 {
         seed: options.seed,
       }
 
-      out = options.out.path()
-      simulation.age(open_to_copy(folder.path(), out), burst, out)
+      source = open_to_copy(folder.path(), options.out.path())
+      simulation.age(source, burst, options.out.path())
     }
   }
 

@@ -1,6 +1,8 @@
 // These tests run the real main on a simulated machine.
 import random
-import server/scenarios { CommandResult, read_file, read_file_bytes, run_command, write_file }
+import server/scenarios {
+  CommandResult, read_file, read_file_bytes, remove_file, run_command, write_file,
+}
 
 const names: List<Text> = [
   "data-000", "data-001", "data-002", "data-003",
@@ -22,6 +24,14 @@ fn shard(folder: Str, name: Str) -> List<u8> {
 }
 
 fn shards(folder: Str) -> List<List<u8>> { names.map(name => shard(folder, name)) }
+
+// The lines of the repaired copy's damage map, after its header.
+fn map_lines() -> List<Text> {
+  text = read_file("fixed/damage-map.tsv") else panic("there's no damage map")
+  text.lines()[1..].map(line => line.replace("\t", " "))
+}
+
+fn age(arguments: Str) { expect run_command("age {arguments}") == CommandResult {} }
 
 fn trouble(message: Str) -> CommandResult {
   CommandResult { exit_code: 2, stderr: "wrongdisc: {message}\n" }
@@ -72,5 +82,138 @@ test "age refuses damage that the archive has no place for" with scenarios {
     write_file("sound/data-002", "short")
     expect run_command("age sound data-000 --out aged")
       == trouble("an archive can't be aged if a shard is missing or has the wrong size")
+  })
+}
+
+test "a sound archive is copied, with an empty map" with scenarios {
+  with_archive(each(0, 1, 100), () => {
+    expect run_command("repair sound --out fixed")
+      == CommandResult { stdout: "No damage was found.\n" }
+    expect shards("fixed") == shards("sound")
+    expect read_file("fixed/archive.json") == read_file("sound/archive.json")
+    expect read_file("fixed/damage-map.tsv") == "shard\tstart\tend\tcount\tfault\tstatus\n"
+  })
+}
+
+test "damage within the limit is repaired with any window, and the originals stay" with scenarios {
+  window = each(1, 7, 100, 1 << 56)
+  with_archive(100, () => {
+    age("sound data-001 parity-002 --start 30 --length 50 --out aged")
+    before = shards("aged")
+    expect run_command("repair aged --out fixed --window {window}") == CommandResult {
+      stdout: """
+        data-001: 50 wrong bytes, repaired
+        parity-002: 50 wrong bytes, repaired
+        All damage was within the ordinary limit, and has been repaired.\n
+        """,
+    }
+
+    expect map_lines() == ["data-001 30 80 50 wrong repaired", "parity-002 30 80 50 wrong repaired"]
+    expect shards("fixed") == shards("sound") and shards("aged") == before
+  })
+}
+
+test "a burst beyond the limit is repaired across stripes, and is less certain" with scenarios {
+  with_archive(66_000, () => {
+    age("sound data-000 data-003 parity-001 --start 65500 --length 100 --out aged")
+    expect run_command("repair aged --out fixed") == CommandResult {
+      exit_code: 3,
+      stdout: """
+        data-000: 100 wrong bytes, less-certain
+        data-003: 100 wrong bytes, less-certain
+        parity-001: 100 wrong bytes, less-certain
+        Every column now checks, but some repairs are less certain.\n
+        """,
+    }
+
+    expect map_lines() == ["data-000", "data-003", "parity-001"].map(
+      name => "{name} 65500 65600 100 wrong less-certain"
+    )
+    expect shards("fixed") == shards("sound")
+  })
+}
+
+test "hopeless damage is left alone and mapped, and doesn't stop other repairs" with scenarios {
+  with_archive(100, () => {
+    age("sound data-000 data-001 data-002 data-003 --length 20 --out heavy")
+    age("heavy parity-000 --start 60 --out aged")
+    expect run_command("repair aged --out fixed --window 50").exit_code == 1
+    expect map_lines()
+      == ["unknown 0 20 20 unresolved unrepaired", "parity-000 60 100 40 wrong repaired"]
+    expect shards("fixed") == shards("heavy")
+  })
+}
+
+// Until it ends, the short shard is needed to locate the wrong one.
+test "shards that are missing, short or too long are put right" with scenarios {
+  with_archive(100, () => {
+    age("sound data-002 --length 40 --out aged")
+    remove_file("aged/data-000")
+    remove_file("aged/data-001")
+    write_file("aged/parity-000", shard("sound", "parity-000")[..40])
+    write_file("aged/parity-003", shard("sound", "parity-003") + [1, 2])
+    expect run_command("repair aged --out fixed").exit_code == 0
+    expect shards("fixed") == shards("sound")
+    expect map_lines() == [
+      "data-000 0 40 40 missing repaired",
+      "data-001 0 40 40 missing repaired",
+      "data-002 0 40 40 wrong repaired",
+      "data-000 40 100 60 missing repaired",
+      "data-001 40 100 60 missing repaired",
+      "parity-000 40 100 60 missing repaired",
+      "parity-003 100 102 2 surplus repaired",
+    ]
+  })
+}
+
+test "with as many shards missing as there's parity, the rebuild is unchecked" with scenarios {
+  with_archive(10, () => {
+    for name in names[..4] { remove_file("sound/{name}") }
+    expect run_command("repair sound --out fixed").exit_code == 3
+    expect map_lines() == names[..4].map(name => "{name} 0 10 10 missing unchecked")
+    expect shards("fixed")[..4].join([]) == read_file_bytes("scans")
+  })
+}
+
+test "with more missing than that, they're zeros and the rest is copied" with scenarios {
+  with_archive(10, () => {
+    survivors = copy shards("sound")[5..]
+    for name in names[..5] { remove_file("sound/{name}") }
+    expect run_command("repair sound --out fixed").exit_code == 1
+    expect map_lines()
+      == names[..5].map(name => "{name} 0 10 10 missing unrepaired")
+        + ["unknown 0 10 10 unresolved unrepaired"]
+    expect shards("fixed") == List.filled(5, List.filled(10, u8(0))) + survivors
+  })
+}
+
+test "repair won't write in or over an archive" with scenarios {
+  with_archive(10, () => {
+    age("sound data-000 --out aged")
+    before = shards("aged")
+    for out in ["aged", "./aged/", "aged/data-000", "aged/new", "sound/../aged"] {
+      expect run_command("repair aged --out {out}")
+        == trouble("--out has to be outside the archive")
+    }
+
+    expect run_command("repair sound --out aged") == trouble(`"aged": it already exists`)
+    expect shards("aged") == before
+  })
+}
+
+test "a manifest that's invalid, or that no shard agrees with, is refused" with scenarios {
+  with_archive(10, () => {
+    write_file(
+      "sound/archive.json",
+      `{"code":{"data_shards":4,"parity_shards":4},"content_bytes":8}`,
+    )
+    expect run_command("repair sound --out fixed")
+      == trouble("no shard has the 2 bytes that archive.json implies")
+    write_file(
+      "sound/archive.json",
+      `{"code":{"data_shards":200,"parity_shards":56},"content_bytes":8}`,
+    )
+    expect run_command("repair sound --out fixed")
+      == trouble(`archive.json isn't valid: "code": there can't be more than 255 shards`)
   })
 }

@@ -32,6 +32,12 @@ pub fn repair(checks: Checks, found: Matrix) -> Repair? {
   proposal
 }
 
+// Leaves a window as it was found, since too many of its shards are missing.
+pub fn give_up(found: Matrix) -> Repair {
+  failing_columns = List.filled_by(found.width, column => Size(column))
+  Repair { verdict: :lost, shards: found, failing_columns }
+}
+
 fn propose(checks: Checks, found: Matrix, syndromes: Matrix) -> Repair {
   claim (result.verdict is :doubtful) == not result.failing_columns.is_empty()
 
