@@ -133,6 +133,16 @@ test "a burst beyond the limit is repaired across stripes, and is less certain" 
   })
 }
 
+// The last two cases are at the edge of a stripe too.
+test "a burst that reaches one column into another window is repaired whole" with scenarios {
+  start = each(4096 - 1, 4096 - 19, 65_536 - 1, 65_536 - 19)
+  with_archive(start + 20, () => {
+    age("sound data-000 data-003 parity-001 --start {start} --out aged")
+    expect run_command("repair aged --out fixed").exit_code == 3
+    expect shards("fixed") == shards("sound")
+  })
+}
+
 test "hopeless damage is left alone and mapped, and doesn't stop other repairs" with scenarios {
   with_archive(100, () => {
     age("sound data-000 data-001 data-002 data-003 --length 20 --out heavy")

@@ -8,8 +8,9 @@ import ./window
 
 pub type WindowColumns = Size where it >= 1, "has to be at least 1"
 
-// The columns that one core reads, repairs and writes at a time. They all lack the same shards.
-data Stripe { start: Size, end: Size, missing: List<Shard> }
+// The columns that one core reads, repairs and writes at a time. They all lack the same shards,
+// and the others can be read as far as `readable_end`.
+data Stripe { start: Size, end: Size, missing: List<Shard>, readable_end: Size }
 
 pub fn repair_archive(source: Source, window_columns: WindowColumns, out: Path) -> DamageMap {
   draft = Draft.create(out, source.manifest)
@@ -40,14 +41,13 @@ fn next_stripe(source: Source, window_columns: WindowColumns, edit offset: Size)
   shard_bytes = source.manifest.shard_bytes()
   if start >= shard_bytes { return none }
 
-  var end = min(start + stripe_columns.round_up(window_columns), shard_bytes)
-  var missing = List<Shard>()
+  var missing = List<Shard>(), readable_end = shard_bytes
   for shard, size in source.sizes {
-    if size <= start { missing.push(shard) } else { end = min(end, size) }
+    if size <= start { missing.push(shard) } else { readable_end = min(readable_end, size) }
   }
 
-  offset = end
-  Stripe { start, end, missing }
+  offset = min(start + stripe_columns.round_up(window_columns), readable_end)
+  Stripe { start, end: offset, missing, readable_end }
 }
 
 fn repair_stripe(
@@ -56,22 +56,32 @@ fn repair_stripe(
   window_columns: WindowColumns,
   draft: Draft,
 ) -> List<Region> {
-  checks = source.manifest.code.checks(stripe.missing)
-  var shards = source.read(stripe.start, stripe.end), regions = List<Region>()
-  for start in 0..shards.width by window_columns {
-    found = shards.columns(start, min(start + window_columns, shards.width))
-    outcome: window.Repair? = if checks is some(left) {
-      window.repair(left, found)
+  code = source.manifest.code
+  checks = code.checks(stripe.missing)
+
+  // Pooling needs up to one independent column for each culprit, so this leaves some to spare.
+  margin = 2 * code.parity_shards
+  read_start = max(stripe.start - margin, 0)
+  original = source.read(read_start, min(stripe.end + margin, stripe.readable_end))
+
+  // From here on, columns are counted from `read_start`.
+  (stripe_start, stripe_end) = (stripe.start - read_start, stripe.end - read_start)
+  var repaired = original.columns(stripe_start, stripe_end), regions = List<Region>()
+  for start in stripe_start..stripe_end by window_columns {
+    end = min(start + window_columns, stripe_end)
+    found = original.columns(start, end)
+    repair = if checks is some(remaining) {
+      (wider_start, wider_end) = (max(start - margin, 0), min(end + margin, original.width))
+      window.repair(remaining, found, () => original.columns(wider_start, wider_end)) else continue
     } else {
       window.give_up(found)
     }
 
-    repair = outcome else continue
-    shards.set_columns(start, repair.shards)
-    regions.push(Region.of_repair(stripe.start + start, stripe.missing, found, repair))
+    repaired.set_columns(start - stripe_start, repair.shards)
+    regions.push(Region.of_repair(read_start + start, stripe.missing, found, repair))
   }
 
-  draft.write(stripe.start, shards)
+  draft.write(stripe.start, repaired)
   regions
 }
 

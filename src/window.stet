@@ -14,7 +14,10 @@ pub type Verdict =
 pub data Repair { verdict: Verdict, shards: Matrix, failing_columns: List<Size> = [] }
 
 // Returns none if nothing is missing and every column already checks.
-pub fn repair(checks: Checks, found: Matrix) -> Repair? {
+//
+// A burst may reach just a column or two into a window, which gives too few equations. So if the
+// window's own have no answer, `with_margins` is asked for it again with its neighboring columns.
+pub fn repair(checks: Checks, found: Matrix, with_margins: fn() -> Matrix) -> Repair? {
   // A repair owns up to exactly the columns that still fail, and is doubtful if there are any.
   claim if result is some(offered) {
     offered.failing_columns == checks.code.failing_columns(offered.shards)
@@ -24,7 +27,9 @@ pub fn repair(checks: Checks, found: Matrix) -> Repair? {
   syndromes = checks.syndromes(found)
   if checks.missing.is_empty() and syndromes.is_zero() { return none }
 
-  proposal = propose(checks, found, syndromes)
+  culprits = pooled.culprits(checks, syndromes)
+    else pooled.culprits(checks, checks.syndromes(with_margins()))
+  proposal = propose(checks, found, syndromes, culprits)
   if checks.code.failing_columns(proposal.shards) != proposal.failing_columns {
     panic("a repair doesn't pass the parity checks that it was solved from")
   }
@@ -38,11 +43,16 @@ pub fn give_up(found: Matrix) -> Repair {
   Repair { verdict: :lost, shards: found, failing_columns }
 }
 
-fn propose(checks: Checks, found: Matrix, syndromes: Matrix) -> Repair {
+fn propose(
+  checks: Checks,
+  found: Matrix,
+  syndromes: Matrix,
+  pooled_answer: List<Shard>?,
+) -> Repair {
   claim (result.verdict is :doubtful) == not result.failing_columns.is_empty()
 
   if checks.count() == 0 { return rebuild(checks, found, [], :unchecked) }
-  if pooled.culprits(checks, syndromes) is some(culprits) {
+  if pooled_answer is some(culprits) {
     // This is what decoding each column would find, and it's far quicker.
     if ordinary.is_within_limit(checks, culprits.size) {
       return rebuild(checks, found, culprits, :repaired)
