@@ -36,7 +36,7 @@ pub fn Region.of_repair(start: Size, missing: [Shard], found: Matrix, repair: Re
   end = start + found.width
   var entries = List<Entry>()
   for shard in 0..found.height {
-    if missing.has(shard) {
+    if missing.has(Shard(shard)) {
       entries.push(Entry { fault: :missing(shard), start, end, count: found.width })
     } else if found.row(shard) != repair.shards.row(shard) {
       entries.push(changes_to(shard, start, found.row(shard), repair.shards.row(shard)))

@@ -1,7 +1,8 @@
 // These tests run the real main on a simulated machine.
 import random
 import server/scenarios {
-  CommandResult, read_file, read_file_bytes, remove_file, run_command, write_file,
+  CommandResult, check_concurrent, power_loss, read_file, read_file_bytes, remove_file, run_command,
+  write_file,
 }
 
 const names: List<Text> = [
@@ -225,5 +226,28 @@ test "a manifest that's invalid, or that no shard agrees with, is refused" with 
     )
     expect run_command("repair sound --out fixed")
       == trouble(`archive.json isn't valid: "code": there can't be more than 255 shards`)
+  })
+}
+
+test "whatever fails, the originals stay, and a copy that has a manifest is whole" with scenarios {
+  with_archive(40, () => {
+    age("sound data-001 --out aged")
+    before = shards("aged")
+    outcome = simulate(() => run_command("repair aged --out fixed"))
+    power_loss()
+
+    expect shards("aged") == before
+    if outcome.exit_code == 0 or read_file_bytes("fixed/archive.json") is not none {
+      expect read_file("fixed/archive.json") == read_file("sound/archive.json")
+      expect shards("fixed") == shards("sound")
+      expect map_lines() == ["data-001 0 40 40 wrong repaired"]
+    }
+  })
+}
+
+test "of two repairs into one folder, only one goes ahead" with scenarios {
+  with_archive(10, () => {
+    age("sound data-001 --out aged")
+    check_concurrent("repair aged --out fixed", "repair sound --out fixed")
   })
 }
