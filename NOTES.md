@@ -13,7 +13,7 @@ more than the number of parity shards.
   does, for the whole window, which is labeled less certain.
 - **What if pooling fails in a window that also has light damage?** Light damage must always be
   repaired, so each column that looks within the limit is. Some may only look so, and all of those
-  changes are labeled doubtful.
+  changes are labeled doubtful. That's the one place where rule 2 is put above rule 3.
 
 ## Rules that must always hold
 1. My original shards are never overwritten.
@@ -23,3 +23,17 @@ more than the number of parity shards.
 4. Such a repair is always labeled as less certain.
 5. The damage map accounts for every byte that was changed, and every column that still fails.
 6. A larger archive takes no more memory.
+
+## Other rules
+- An archive has at most 255 shards. The field's polynomial is 0x11d, the generator's roots are 1, 2,
+  4 and so on, and data-000 has each column's highest term, as in a QR code.
+- "One solution" means one with the fewest culprits. Adding an innocent shard to those would always
+  give another. If the equations leave several, no repair is offered.
+- If a window's equations have no answer, they're pooled again with columns from each side of it,
+  twice as many as there are parity shards.
+- A shard with no file is missing, and a short one is missing from where it ends. A new window starts
+  there. Bytes past a shard's proper size are left out of the copy, and mapped as surplus.
+- A shard that's there but can't be read stops the run, as does a link that leads out of the
+  archive's folder. Without that file, the shard is rebuilt as a missing one.
+- An archive is refused if no shard has the size that archive.json implies.
+- The repaired copy has every shard, even the sound ones. It can't be inside the archive.
