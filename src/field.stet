@@ -8,12 +8,36 @@ pub const nonzero_count = 255
 
 const vector_bytes = 32
 
-const products: [[u8; 256]; 256] = product_table()
-const high_nibble_products: [[u8; 16]; 256] = high_nibble_table()
+type Products { by_byte: [[u8; 256]; 256], by_high_nibble: [[u8; 16]; 256] }
+  claim every a: u8 {
+    every b: u8 { @by_byte[a][b] == product(a, b) }
+  }
+  claim every a: u8 {
+    every nibble in 0..16 { @by_high_nibble[a][nibble] == product(a, u8(nibble * 16)) }
+  }
+
+const products = product_tables()
 const powers: [u8; nonzero_count] = power_table()
 const inverses: [u8; 256] = inverse_table()
 
-pub inline fn multiply(a: u8, b: u8) -> u8 { products[a][b] }
+// What multiplying means, for the claims: long multiplication, by one bit of `b` at a time.
+pub spec fn product(a: u8, b: u8) -> u8 {
+  opaque
+
+  var sum = u8(0), shifted = a
+  for bit in 0..8 {
+    if (b >> bit) & 1 == 1 { sum ^= shifted }
+    shifted = (shifted <<% 1) ^ if shifted >= 0x80 { 0x1d } else { 0 }
+  }
+
+  sum
+}
+
+pub inline fn multiply(a: u8, b: u8) -> u8 {
+  claim result == product(a, b)
+
+  products.by_byte[a][b]
+}
 
 pub fn divide(a: u8, b: u8) -> u8 {
   require b != 0
@@ -27,17 +51,25 @@ pub fn power_of_two(exponent: Size) -> u8 { powers[exponent % nonzero_count] }
 // program's arithmetic is here. Looking up each nibble's product takes one shuffle for a vector.
 pub simd fn add_scaled(edit target: [u8], source: [u8], factor: u8) {
   require target.size == source.size
-  tested claim every i in 0..source.size {
-    target[i] == (old target)[i] ^ multiply(factor, source[i])
+  claim every i in 0..source.size { target[i] == (old target)[i] ^ product(factor, source[i]) }
+
+  if factor == 0 {
+    prove every byte: u8 { product(0, byte) == 0 } by { product_is_zero(0, byte) }
+    return
   }
 
-  if factor == 0 { return }
   var low = [u8(0); 16]
-  for k in 0..16 { low[k] = products[factor][k] }
-  high = high_nibble_products[factor]
+  for k in 0..16 { low[k] = products.by_byte[factor][k] }
+  high = products.by_high_nibble[factor]
+  prove every byte: u8 { low[byte & 15] ^ high[byte >> 4] == product(factor, byte) } by {
+    product_distributes(factor, byte & 15, u8((byte >> 4) * 16))
+  }
 
   var at: Size = 0
   while at + vector_bytes <= source.size {
+    invariant every i in 0..at { target[i] == (old target)[i] ^ product(factor, source[i]) }
+    invariant every i in at..source.size { target[i] == (old target)[i] }
+
     var bytes = [u8(0); vector_bytes], sums = [u8(0); vector_bytes]
     for k in 0..vector_bytes { bytes[k] = source[at + k] }
     for k in 0..vector_bytes { sums[k] = target[at + k] }
@@ -53,24 +85,42 @@ fn double(a: u8) -> u8 {
   (a <<% 1) ^ if a >= 0x80 { reduction } else { 0 }
 }
 
-fn product_table() -> [[u8; 256]; 256] {
-  var rows = [[u8(0); 256]; 256]
+fn product_tables() -> Products {
+  var by_byte = [[u8(0); 256]; 256], by_high_nibble = [[u8(0); 16]; 256]
   for a in 0..256 {
-    for b in 1..256 {
-      rows[a][b] = double(rows[a][b / 2]) ^ if b % 2 == 1 { u8(a) } else { 0 }
+    invariant every done in 0..a {
+      every b: u8 { by_byte[done][b] == product(u8(done), b) }
     }
+
+    invariant every done in 0..a {
+      every nibble in 0..16 {
+        by_high_nibble[done][nibble] == product(u8(done), u8(nibble * 16))
+      }
+    }
+
+    row = multiples_of(u8(a))
+    var high = [u8(0); 16]
+    for nibble in 0..16 { high[nibble] = row[nibble * 16] }
+    by_byte[a] = row
+    by_high_nibble[a] = high
   }
 
-  rows
+  Products { by_byte, by_high_nibble }
 }
 
-fn high_nibble_table() -> [[u8; 16]; 256] {
-  var rows = [[u8(0); 16]; 256]
-  for a in 0..256 {
-    for nibble in 0..16 { rows[a][nibble] = products[a][nibble * 16] }
+fn multiples_of(a: u8) -> [u8; 256] {
+  claim every b: u8 { result[b] == product(a, b) }
+
+  var row = [u8(0); 256]
+  proof product_is_zero(a, 0)
+  for b in 1..256 {
+    invariant every done in 0..b { row[done] == product(a, u8(done)) }
+
+    proof product_by_halving(a, u8(b))
+    row[b] = double(row[b / 2]) ^ if b % 2 == 1 { a } else { 0 }
   }
 
-  rows
+  row
 }
 
 fn power_table() -> [u8; nonzero_count] {
@@ -83,4 +133,16 @@ fn inverse_table() -> [u8; 256] {
   var values = [u8(0); 256]
   for exponent, power in powers { values[power] = power_of_two(nonzero_count - exponent) }
   values
+}
+
+proof fn product_by_halving(a: u8, b: u8) {
+  claim product(a, b) == double(product(a, b / 2)) ^ if b % 2 == 1 { a } else { 0 } by bits
+}
+
+pub proof fn product_is_zero(a: u8, b: u8) {
+  claim (product(a, b) == 0) == (a == 0 or b == 0) by bits
+}
+
+pub proof fn product_distributes(a: u8, b: u8, c: u8) {
+  claim product(a, b ^ c) == product(a, b) ^ product(a, c) by bits
 }
