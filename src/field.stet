@@ -33,6 +33,12 @@ pub spec fn product(a: u8, b: u8) -> u8 {
   sum
 }
 
+// The sum of the first `count` products of a weight and a byte.
+pub spec fn dot(weights: [u8], bytes: [u8], count: Int) -> u8 {
+  if not 0 < count <= min(weights.size, bytes.size) { return 0 }
+  dot(weights, bytes, count - 1) ^ product(weights[count - 1], bytes[count - 1])
+}
+
 pub inline fn multiply(a: u8, b: u8) -> u8 {
   claim result == product(a, b)
 

@@ -3,14 +3,59 @@
 import ./field
 
 pub type Matrix { pub readonly height: Size, pub readonly width: Size, cells: List<u8> }
+  claim @cells.size == @height * @width
+
+// The claims speak of a matrix through these three.
+pub spec fn Matrix.at(self, row: Int, column: Int) -> u8 {
+  @cells.get(row * @width + column) else 0
+}
+
+pub spec fn Matrix.across(self, row: Int) -> [u8] {
+  opaque
+
+  claim result.size == @width
+  claim every column in 0..@width { result[column] == @at(row, column) }
+
+  range_list(0, @width).map(column => @at(row, column))
+}
+
+pub spec fn Matrix.down(self, column: Int) -> [u8] {
+  opaque
+
+  claim result.size == @height
+  claim every row in 0..@height { result[row] == @at(row, column) }
+
+  range_list(0, @height).map(row => @at(row, column))
+}
+
+pub spec fn Matrix.has_shape_of(self, other: Matrix) -> Bool {
+  @height == other.height and @width == other.width
+}
+
+pub spec fn Matrix.is_zero_in(self, column: Int) -> Bool {
+  every row in 0..@height { @at(row, column) == 0 }
+}
+
+pub spec fn is_rising(columns: [Size]) -> Bool {
+  every later in 0..columns.size {
+    every earlier in 0..later { columns[earlier] < columns[later] }
+  }
+}
 
 pub fn Matrix.zeros(height: Size, width: Size) -> Matrix {
+  claim result.height == height and result.width == width
+  claim every row: Int {
+    every column: Int { result.at(row, column) == 0 }
+  }
+
   Matrix { height, width, cells: List.filled(height * width, u8(0)) }
 }
 
 pub fn Matrix.row(self, index: Size) -> edit [u8] { @cells[index * @width..(index + 1) * @width] }
 
 pub fn Matrix.column(self, index: Size) -> List<u8> {
+  claim result == @down(index)
+
   List.filled_by(@height, row => @row(row)[index])
 }
 
@@ -30,14 +75,38 @@ pub fn Matrix.set_columns(edit self, start: Size, columns: Matrix) {
   }
 }
 
-pub fn Matrix.is_zero(self) -> Bool { first_nonzero(@cells) == @cells.size }
+pub fn Matrix.is_zero(self) -> Bool {
+  claim result == every column in 0..@width { @is_zero_in(column) }
+
+  first = first_nonzero(@cells)
+  prove if first < @cells.size {
+    first / @width < @height
+      and @at(first / @width, first % @width) != 0
+      and not @is_zero_in(first % @width)
+  }
+
+  first == @cells.size
+}
 
 pub fn Matrix.nonzero_columns(self) -> List<Size> {
+  claim is_rising(result) and every column in result { column < @width }
+  claim every column in 0..@width { result.has(column) == not @is_zero_in(column) }
+
   var merged = List.filled(@width, u8(0))
-  for index in 0..@height { merge_bits(edit merged, @row(index)) }
+  for index in 0..@height {
+    invariant merged.size == @width
+    invariant every column in 0..@width {
+      (merged[column] == 0) == every row in 0..index { @at(row, column) == 0 }
+    }
+
+    merge_bits(edit merged, @row(index))
+  }
 
   var columns = List<Size>()
   for column in first_nonzero(merged)..@width {
+    invariant is_rising(columns) and every done in columns { done < column }
+    invariant every done in 0..column { columns.has(done) == (merged[done] != 0) }
+
     if merged[column] != 0 { columns.push(column) }
   }
 
@@ -46,15 +115,46 @@ pub fn Matrix.nonzero_columns(self) -> List<Size> {
 
 pub fn Matrix.times(self, other: Matrix) -> Matrix {
   require @width == other.height
-
-  var product = Matrix.zeros(@height, other.width)
-  for index in 0..@height {
-    for inner, factor in @row(index) {
-      field.add_scaled(edit product.row(index), other.row(inner), factor)
+  claim result.height == @height and result.width == other.width
+  claim every row in 0..@height {
+    every column in 0..other.width {
+      result.at(row, column) == field.dot(@across(row), other.down(column), @width)
     }
   }
 
+  var product = Matrix.zeros(@height, other.width)
+  for index in 0..@height {
+    invariant product.height == @height and product.width == other.width
+    invariant every row in 0..@height {
+      every column in 0..other.width {
+        product.at(row, column)
+          == if row < index { field.dot(@across(row), other.down(column), @width) } else { 0 }
+      }
+    }
+
+    spec before = product
+    proof row_holds(self, index)
+    proof row_holds(before, index)
+    other.add_rows_to(edit product.row(index), @row(index))
+    proof other_rows_stay(before, product, index)
+    proof row_holds(product, index)
+  }
+
   product
+}
+
+// Fills `sums`, which starts as zeros, with the sum of the rows, each times its factor.
+inline fn Matrix.add_rows_to(self, edit sums: [u8], factors: [u8]) {
+  proved require sums.size == @width and factors.size == @height
+  proved require every sum in sums { sum == 0 }
+  claim every column in 0..@width { sums[column] == field.dot(factors, @down(column), @height) }
+
+  for index, factor in factors {
+    invariant every column in 0..@width { sums[column] == field.dot(factors, @down(column), index) }
+
+    proof row_holds(self, index)
+    field.add_scaled(edit sums, @row(index), factor)
+  }
 }
 
 // A cell that's 1, with only zeros before it in its row and in the rest of its column.
@@ -84,15 +184,40 @@ pub fn Matrix.reduce(edit self) -> List<Pivot> {
 
 simd fn merge_bits(edit target: [u8], source: [u8]) {
   require target.size == source.size
+  claim every i in 0..source.size {
+    (target[i] == 0) == ((old target)[i] == 0 and source[i] == 0)
+  }
 
   for i, byte in source { target[i] |= byte }
 }
 
 // Returns the size if every byte is zero.
 simd fn first_nonzero(bytes: [u8]) -> Size {
+  claim result <= bytes.size and (result == bytes.size or bytes[result] != 0)
+  claim every i in 0..result { bytes[i] == 0 }
+
   for i, byte in bytes {
     if byte != 0 { return i }
   }
 
   bytes.size
+}
+
+pub proof fn row_holds(matrix: Matrix, index: Size) {
+  require index < matrix.height
+  claim matrix.row(index) == matrix.across(index)
+}
+
+// Writing to one row's cells leaves the other rows alone.
+proof fn other_rows_stay(before: Matrix, after: Matrix, index: Int) {
+  require after.has_shape_of(before), 0 <= index < before.height
+  require every i in 0..before.cells.size {
+    index * before.width <= i < (index + 1) * before.width or after.cells[i] == before.cells[i]
+  }
+
+  claim every row in 0..before.height {
+    every column in 0..before.width {
+      row == index or after.at(row, column) == before.at(row, column)
+    }
+  }
 }
