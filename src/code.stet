@@ -4,7 +4,8 @@
 // weights from any polynomial of such a degree, and one with a root at a shard's point leaves that
 // shard out.
 import ./field
-import ./matrix { Matrix }
+import ./matrix { Matrix, is_rising }
+import ./parity
 
 // Each shard needs a nonzero point of its own.
 pub const max_shards = field.nonzero_count
@@ -18,7 +19,22 @@ pub data Code { data_shards: ShardCount, parity_shards: ShardCount }
 pub fn Code.shard_count(self) -> Size { @data_shards + @parity_shards }
 
 // The first shard has the highest power, as is usual, so that the parity matches other encoders'.
-pub fn Code.point(self, shard: Shard) -> u8 { field.power_of_two(@shard_count() - 1 - shard) }
+pub fn Code.point(self, shard: Shard) -> u8 {
+  claim result == parity.point(@shard_count(), shard)
+
+  field.power_of_two(@shard_count() - 1 - shard)
+}
+
+pub spec fn Code.is_sound(self, column: [u8]) -> Bool { parity.is_sound(column, @parity_shards) }
+
+// Whether these are exactly the columns that fail a parity check, in order.
+pub spec fn Code.fails_just(self, shards: Matrix, columns: [Size]) -> Bool {
+  is_rising(columns)
+    and (every column in columns { column < shards.width })
+    and every column in 0..shards.width {
+      columns.has(column) == not @is_sound(shards.down(column))
+    }
+}
 
 // Fills in the parity rows from the data rows.
 pub fn Code.encode(self, edit shards: Matrix) {
@@ -50,6 +66,8 @@ fn Code.shards_except(self, left_out: [Shard]) -> List<Shard> {
 
 // The product of the differences between a shard's point and those of the other shards in `roots`.
 fn Code.weight(self, shard: Shard, roots: [Shard]) -> u8 {
+  claim if roots.is_empty() { result == 1 }
+
   var product = u8(1)
   for root in roots {
     if root != shard {
@@ -67,15 +85,43 @@ pub type Checks {
   pub readonly missing: List<Shard>,
   pub readonly weights: Matrix,
 }
+  claim @weights.height == @code.parity_shards - @missing.size
+  claim @weights.width == @code.shard_count()
+  // With nothing missing, they're the code's real parity checks.
+  claim if @missing.is_empty() {
+    every shard in 0..@weights.width { has_powers(@weights, shard, @weights.height) }
+  }
+
+spec fn has_powers(weights: Matrix, shard: Int, count: Int) -> Bool {
+  every check in 0..count {
+    weights.at(check, shard) == field.power(parity.point(weights.width, shard), check)
+  }
+}
 
 // Returns none if too many shards are missing to rebuild them.
 pub fn Code.checks(self, missing: [Shard]) -> Checks? {
+  claim (result is none) == (missing.size > @parity_shards)
+  claim if result is some(checks) { checks.code == self and checks.missing == missing }
+
   count = try Size.of(@parity_shards - missing.size)
   var weights = Matrix.zeros(count, @shard_count())
-  for shard in @shards_except(missing) {
+  for shard in 0..@shard_count() {
+    invariant weights.height == count and weights.width == @shard_count()
+    invariant if missing.is_empty() {
+      every done in 0..shard { has_powers(weights, done, count) }
+    }
+
+    if missing.has(shard) { continue }
     var weight = @weight(shard, missing)
     for check in 0..count {
-      weights.row(check)[shard] = weight
+      invariant weights.height == count and weights.width == @shard_count()
+      invariant if missing.is_empty() {
+        (every done in 0..shard { has_powers(weights, done, count) })
+          and has_powers(weights, shard, check)
+          and weight == field.power(parity.point(weights.width, shard), check)
+      }
+
+      weights.set(check, shard, weight)
       weight = field.multiply(weight, @point(shard))
     }
   }
@@ -84,6 +130,8 @@ pub fn Code.checks(self, missing: [Shard]) -> Checks? {
 }
 
 pub fn Code.failing_columns(self, shards: Matrix) -> List<Size> {
+  claim @fails_just(shards, result)
+
   checks = @checks([]) else panic("no shard is missing")
   checks.syndromes(shards).nonzero_columns()
 }
@@ -91,7 +139,28 @@ pub fn Code.failing_columns(self, shards: Matrix) -> List<Size> {
 pub fn Checks.count(self) -> Size { @weights.height }
 
 // Returns each check's sum for each column. These depend only on the damage, and not on the data.
-pub fn Checks.syndromes(self, shards: Matrix) -> Matrix { @weights.times(shards) }
+pub fn Checks.syndromes(self, shards: Matrix) -> Matrix {
+  claim shards.height == @code.shard_count()
+  claim result.height == @count() and result.width == shards.width
+  claim if @missing.is_empty() {
+    every column in 0..shards.width {
+      result.is_zero_in(column) == @code.is_sound(shards.down(column))
+    }
+  }
+
+  sums = @weights.times(shards)
+  prove every column in 0..shards.width {
+    every check in 0..@count() {
+      if @missing.is_empty() {
+        sums.at(check, column) == parity.check_sum(shards.down(column), check)
+      }
+    }
+  } by {
+    parity.dot_is_check_sum(@weights.across(check), shards.down(column), check)
+  }
+
+  sums
+}
 
 // A locator is a polynomial, lowest term first and ending in 1, whose roots are the points of the
 // wrong shards. Returns those shards, or none unless each root is a different shard that's present.

@@ -33,6 +33,10 @@ pub spec fn product(a: u8, b: u8) -> u8 {
   sum
 }
 
+pub spec fn power(base: u8, exponent: Int) -> u8 {
+  if exponent <= 0 { 1 } else { product(power(base, exponent - 1), base) }
+}
+
 // The sum of the first `count` products of a weight and a byte.
 pub spec fn dot(weights: [u8], bytes: [u8], count: Int) -> u8 {
   if not 0 < count <= min(weights.size, bytes.size) { return 0 }
@@ -51,7 +55,12 @@ pub fn divide(a: u8, b: u8) -> u8 {
   multiply(a, inverses[b])
 }
 
-pub fn power_of_two(exponent: Size) -> u8 { powers[exponent % nonzero_count] }
+pub fn power_of_two(exponent: Size) -> u8 {
+  claim result == power(2, exponent % nonzero_count)
+
+  proof powers_are_right(exponent % nonzero_count)
+  powers[exponent % nonzero_count]
+}
 
 // Adds `factor` times each byte of `source` to the same byte of `target`. Nearly all of the
 // program's arithmetic is here. Looking up each nibble's product takes one shuffle for a vector.
@@ -137,7 +146,7 @@ fn power_table() -> [u8; nonzero_count] {
 
 fn inverse_table() -> [u8; 256] {
   var values = [u8(0); 256]
-  for exponent, power in powers { values[power] = power_of_two(nonzero_count - exponent) }
+  for exponent, element in powers { values[element] = power_of_two(nonzero_count - exponent) }
   values
 }
 
@@ -152,3 +161,21 @@ pub proof fn product_is_zero(a: u8, b: u8) {
 pub proof fn product_distributes(a: u8, b: u8, c: u8) {
   claim product(a, b ^ c) == product(a, b) ^ product(a, c) by bits
 }
+
+proof fn powers_are_right(exponent: Int) {
+  require 0 <= exponent < nonzero_count
+  claim powers[exponent] == power(2, exponent)
+
+  if exponent > 0 {
+    powers_are_right(exponent - 1)
+    powers_double(exponent)
+    product_by_two(powers[exponent - 1])
+  }
+}
+
+proof fn powers_double(exponent: Int) {
+  require 0 < exponent < nonzero_count
+  claim powers[exponent] == double(powers[exponent - 1]) by bits
+}
+
+proof fn product_by_two(a: u8) { claim product(a, 2) == double(a) by bits }

@@ -59,6 +59,19 @@ pub fn Matrix.column(self, index: Size) -> List<u8> {
   List.filled_by(@height, row => @row(row)[index])
 }
 
+pub inline fn Matrix.set(edit self, row: Size, column: Size, value: u8) {
+  claim @has_shape_of(old self)
+  claim every r in 0..@height {
+    every c in 0..@width {
+      @at(r, c) == if r == row and c == column { value } else { (old self).at(r, c) }
+    }
+  }
+
+  spec before = self
+  @row(row)[column] = value
+  proof other_rows_stay(before, self, row)
+}
+
 // Returns a copy of the columns from `start` up to `end`.
 pub fn Matrix.columns(self, start: Size, end: Size) -> Matrix {
   var cells = List<u8>()

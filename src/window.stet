@@ -18,9 +18,12 @@ pub data Repair { verdict: Verdict, shards: Matrix, failing_columns: List<Size> 
 // A burst may reach just a column or two into a window, which gives too few equations. So if the
 // window's own have no answer, `with_margins` is asked for it again with its neighboring columns.
 pub fn repair(checks: Checks, found: Matrix, with_margins: fn() -> Matrix) -> Repair? {
+  // No damage is overlooked, and a sound window is left alone.
+  claim (result is none) == (checks.missing.is_empty() and checks.code.fails_just(found, []))
+
   // A repair owns up to exactly the columns that still fail, and is doubtful if there are any.
   claim if result is some(offered) {
-    offered.failing_columns == checks.code.failing_columns(offered.shards)
+    checks.code.fails_just(offered.shards, offered.failing_columns)
       and (offered.verdict is :doubtful) == not offered.failing_columns.is_empty()
   }
 
