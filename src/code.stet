@@ -41,14 +41,24 @@ pub fn Code.encode(self, edit shards: Matrix) {
   @rebuild(edit shards, List.filled_by(@parity_shards, index => Shard(@data_shards + index)))
 }
 
+pub spec fn matches_outside(after: Matrix, before: Matrix, shards: [Shard]) -> Bool {
+  after.has_shape_of(before) and every shard in 0..before.height {
+    parity.is_among(shard, shards)
+      or every column in 0..before.width { after.at(shard, column) == before.at(shard, column) }
+  }
+}
+
 // Replaces the rows of the unknown shards with what the other rows imply.
 pub fn Code.rebuild(self, edit shards: Matrix, unknown: [Shard]) {
   require shards.height == @shard_count(), unknown.size <= @parity_shards
+  claim matches_outside(shards, old shards, unknown)
 
   weights = List.filled_by(@shard_count(), shard => @weight(shard, unknown))
   known = @shards_except(unknown)
   var row = List.filled(shards.width, u8(0))
   for target in unknown {
+    invariant matches_outside(shards, old shards, unknown) and row.size == shards.width
+
     // Dividing out the target's own root gives a check in which it's the only unknown.
     row.fill(0)
     for source in known {
@@ -56,7 +66,7 @@ pub fn Code.rebuild(self, edit shards: Matrix, unknown: [Shard]) {
       field.add_scaled(edit row, shards.row(source), field.divide(weight, weights[target]))
     }
 
-    shards.row(target).copy_from(row)
+    shards.set_row(target, row)
   }
 }
 
@@ -166,6 +176,7 @@ pub fn Checks.syndromes(self, shards: Matrix) -> Matrix {
 // wrong shards. Returns those shards, or none unless each root is a different shard that's present.
 pub fn Checks.locate(self, locator: [u8]) -> List<Shard>? {
   require 1 <= locator.size <= @count()
+  claim if result is some(shards) { shards.size == locator.size - 1 and shards.size < @count() }
 
   var values = [u8(0); max_shards]
   for power, coefficient in locator {

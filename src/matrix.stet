@@ -72,6 +72,19 @@ pub inline fn Matrix.set(edit self, row: Size, column: Size, value: u8) {
   proof other_rows_stay(before, self, row)
 }
 
+pub inline fn Matrix.set_row(edit self, row: Size, bytes: [u8]) {
+  claim @has_shape_of(old self)
+  claim every r in 0..@height {
+    every c in 0..@width {
+      @at(r, c) == if r == row { bytes[c] } else { (old self).at(r, c) }
+    }
+  }
+
+  spec before = self
+  @row(row).copy_from(bytes)
+  proof other_rows_stay(before, self, row)
+}
+
 // Returns a copy of the columns from `start` up to `end`.
 pub fn Matrix.columns(self, start: Size, end: Size) -> Matrix {
   var cells = List<u8>()
@@ -223,7 +236,7 @@ pub proof fn row_holds(matrix: Matrix, index: Size) {
 
 // Writing to one row's cells leaves the other rows alone.
 proof fn other_rows_stay(before: Matrix, after: Matrix, index: Int) {
-  require after.has_shape_of(before), 0 <= index < before.height
+  require after.has_shape_of(before)
   require every i in 0..before.cells.size {
     index * before.width <= i < (index + 1) * before.width or after.cells[i] == before.cells[i]
   }

@@ -9,6 +9,7 @@ pub data Correction { shard: Shard, difference: u8 }
 // none if the column is beyond that limit.
 pub fn corrections(checks: Checks, syndromes: [u8]) -> List<Correction>? {
   require syndromes.size == checks.count(), checks.count() > 0
+  claim if result is some(found) { 2 * found.size <= checks.count() }
 
   locator = shortest_locator(syndromes)
   if not is_within_limit(checks, locator.size - 1) { return none }

@@ -1,4 +1,5 @@
 // What the parity checks mean, for the claims. It's about one column, and none of it runs.
+import ./code { Shard }
 import ./field { power, product }
 
 // The last shard's point is 1, the one before it has 2, and so on.
@@ -16,6 +17,61 @@ pub spec fn check_sum(column: [u8], check: Int) -> u8 { partial_sum(column, chec
 // A sound column passes all of the checks, of which there's one for each parity shard.
 pub spec fn is_sound(column: [u8], parity_shards: Int) -> Bool {
   every check in 0..parity_shards { check_sum(column, check) == 0 }
+}
+
+// How many of a column's bytes differ, other than those of the missing shards.
+pub spec fn changes(before: [u8], after: [u8], missing: [Shard]) -> Int {
+  range_list(0, before.size)
+    .count(shard => before.get(shard) != after.get(shard) and not is_among(shard, missing))
+}
+
+pub spec fn is_among(shard: Int, shards: [Shard]) -> Bool {
+  any listed in shards { listed == shard }
+}
+
+// A wrong byte takes two parity shards to repair, and a missing byte takes one.
+pub spec fn is_within_limit(
+  before: [u8],
+  after: [u8],
+  missing: [Shard],
+  parity_shards: Int,
+) -> Bool {
+  2 * changes(before, after, missing) + missing.size <= parity_shards
+}
+
+// No more shards can pass a test than are in a list that has all that do.
+pub proof fn count_is_at_most(shard_count: Int, passes: fn(Int) -> Bool, listed: [Shard]) {
+  require every shard in 0..shard_count {
+    if passes(shard) { is_among(shard, listed) }
+  }
+
+  claim range_list(0, shard_count).count(passes) <= listed.size
+
+  prove every end in 0..=shard_count {
+    range_list(0, end).count(passes) <= listed.count(shard => shard < end)
+  } by {
+    if end > 0 { one_more_listed(listed, end - 1) }
+  }
+}
+
+proof fn one_more_listed(listed: [Shard], next: Int) {
+  claim listed.count(shard => shard < next + 1)
+    >= listed.count(shard => shard < next) + Int(is_among(next, listed))
+}
+
+pub proof fn changes_are_at_most(before: [u8], after: [u8], missing: [Shard], culprits: [Shard]) {
+  require before.size == after.size
+  require every shard in 0..before.size {
+    before[shard] == after[shard] or is_among(shard, missing) or is_among(shard, culprits)
+  }
+
+  claim changes(before, after, missing) <= culprits.size
+
+  count_is_at_most(
+    before.size,
+    shard => before.get(shard) != after.get(shard) and not is_among(shard, missing),
+    culprits,
+  )
 }
 
 pub proof fn dot_is_check_sum(weights: [u8], column: [u8], check: Int) {

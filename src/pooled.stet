@@ -13,6 +13,7 @@ type Solutions = zero | one(List<u8>) | many
 // pooled equations have exactly one shortest solution, and it names real shards.
 pub fn culprits(checks: Checks, syndromes: Matrix) -> List<Shard>? {
   require syndromes.height == checks.count()
+  claim if result is some(shards) { shards.size < checks.count() }
 
   match shortest_solutions(independent_columns(syndromes), checks.count()) {
     :one(locator) => checks.locate(locator)

@@ -1,7 +1,8 @@
 // Repairs one window of columns, and says how far the repair can be trusted.
-import ./code { Checks, Shard }
+import ./code { Checks, Code, Shard, matches_outside }
 import ./matrix { Matrix }
 import ./ordinary
+import ./parity { changes, is_among, is_within_limit }
 import ./pooled
 
 pub type Verdict =
@@ -12,6 +13,32 @@ pub type Verdict =
   | lost  // Too many shards are missing to rebuild or check anything.
 
 pub data Repair { verdict: Verdict, shards: Matrix, failing_columns: List<Size> = [] }
+
+// What each verdict promises of a column, as it was found and as it's written.
+pub spec fn Verdict.fits(self, code: Code, missing: [Shard], before: [u8], after: [u8]) -> Bool {
+  spare = code.parity_shards - missing.size
+  is_ordinary = is_within_limit(before, after, missing, code.parity_shards)
+  match self {
+    :repaired => code.is_sound(after) and is_ordinary and spare > 0
+    :less_certain => code.is_sound(after) and changes(before, after, missing) < spare
+    :unchecked => code.is_sound(after) and changes(before, after, missing) == 0 and spare == 0
+    :doubtful => if code.is_sound(after) { is_ordinary } else { after == before }
+    :lost => after == before and spare < 0
+  }
+}
+
+pub spec fn Repair.is_labeled_truly(self, code: Code, missing: [Shard], found: Matrix) -> Bool {
+  @shards.has_shape_of(found) and every column in 0..found.width {
+    @verdict.fits(code, missing, found.down(column), @shards.down(column))
+  }
+}
+
+// The changes are all in one set of shards, which leaves a check to spare.
+spec fn shares_culprits(checks: Checks, found: Matrix, shards: Matrix) -> Bool {
+  any culprits: List<Shard> {
+    culprits.size < checks.count() and matches_outside(shards, found, culprits + checks.missing)
+  }
+}
 
 // Returns none if nothing is missing and every column already checks.
 //
@@ -27,6 +54,14 @@ pub fn repair(checks: Checks, found: Matrix, with_margins: fn() -> Matrix) -> Re
       and (offered.verdict is :doubtful) == not offered.failing_columns.is_empty()
   }
 
+  // Its verdict is true of every column's changes.
+  claim if result is some(offered) { offered.is_labeled_truly(checks.code, checks.missing, found) }
+
+  // A repair beyond the ordinary limit blames one set of shards for the whole window.
+  claim if result is some(offered) and offered.verdict is :less_certain {
+    shares_culprits(checks, found, offered.shards)
+  }
+
   syndromes = checks.syndromes(found)
   if checks.missing.is_empty() and syndromes.is_zero() { return none }
 
@@ -37,11 +72,24 @@ pub fn repair(checks: Checks, found: Matrix, with_margins: fn() -> Matrix) -> Re
     panic("a repair doesn't pass the parity checks that it was solved from")
   }
 
+  prove every column in 0..found.width {
+    proposal.verdict.fits(
+      checks.code,
+      checks.missing,
+      found.down(column),
+      proposal.shards.down(column),
+    )
+  }
+
   proposal
 }
 
 // Leaves a window as it was found, since too many of its shards are missing.
 pub fn give_up(found: Matrix) -> Repair {
+  claim result.verdict is :lost and result.shards == found
+  claim result.failing_columns.size == found.width
+    and every i, column in result.failing_columns { column == i }
+
   failing_columns = List.filled_by(found.width, column => Size(column))
   Repair { verdict: :lost, shards: found, failing_columns }
 }
@@ -52,7 +100,16 @@ fn propose(
   syndromes: Matrix,
   pooled_answer: List<Shard>?,
 ) -> Repair {
+  proved require syndromes.width == found.width and found.height == checks.code.shard_count()
+  proved require if pooled_answer is some(culprits) { culprits.size < checks.count() }
   claim (result.verdict is :doubtful) == not result.failing_columns.is_empty()
+  claim match result.verdict {
+    :repaired | :doubtful => checks.count() > 0 and is_light(checks, found, result)
+    :less_certain => shares_culprits(checks, found, result.shards)
+      and changes_at_most(checks, found, result.shards, checks.count() - 1)
+    :unchecked => checks.count() == 0 and changes_at_most(checks, found, result.shards, 0)
+    :lost => false
+  }
 
   if checks.count() == 0 { return rebuild(checks, found, [], :unchecked) }
   if pooled_answer is some(culprits) {
@@ -69,32 +126,132 @@ fn propose(
   repair_each_column(checks, found, syndromes)
 }
 
+spec fn changes_at_most(checks: Checks, found: Matrix, shards: Matrix, limit: Int) -> Bool {
+  shards.has_shape_of(found) and every column in 0..found.width {
+    changes(found.down(column), shards.down(column), checks.missing) <= limit
+  }
+}
+
+// No column's changes are beyond the ordinary limit, and the failing columns have none.
+spec fn is_light(checks: Checks, found: Matrix, repair: Repair) -> Bool {
+  changes_at_most(checks, found, repair.shards, checks.count() / 2)
+    and every column in repair.failing_columns {
+      column < found.width and repair.shards.down(column) == found.down(column)
+    }
+}
+
 fn has_column_beyond_limit(checks: Checks, syndromes: Matrix) -> Bool {
   damaged = syndromes.nonzero_columns()
   damaged.any(column => ordinary.corrections(checks, syndromes.column(column)) is none)
 }
 
 fn rebuild(checks: Checks, take shards: Matrix, culprits: [Shard], verdict: Verdict) -> Repair {
+  claim result.verdict == verdict and result.failing_columns.is_empty()
+  claim matches_outside(result.shards, old shards, culprits + checks.missing)
+  claim changes_at_most(checks, old shards, result.shards, culprits.size)
+
+  spec found = shards
   checks.code.rebuild(edit shards, culprits + checks.missing)
+  prove every column in 0..found.width {
+    changes(found.down(column), shards.down(column), checks.missing) <= culprits.size
+  } by {
+    parity.changes_are_at_most(found.down(column), shards.down(column), checks.missing, culprits)
+  }
+
   Repair { verdict, shards }
 }
 
+spec fn no_shards() -> [Shard] { [] }
+
 // Repairs each column that's within the ordinary limit, and leaves the others as they were found.
 fn repair_each_column(checks: Checks, found: Matrix, syndromes: Matrix) -> Repair {
+  proved require syndromes.width == found.width
+  claim result.verdict == if result.failing_columns.is_empty() { :repaired } else { :doubtful }
+  claim is_light(checks, found, result)
+
   var shards = copy found, failing_columns = List<Size>()
-  for column in syndromes.nonzero_columns() {
+  damaged = syndromes.nonzero_columns()
+  spec var blamed = range_list(0, found.width).map(_ => no_shards())
+  for index, column in damaged {
+    invariant shards.has_shape_of(found) and blamed.size == found.width
+    invariant every c in 0..found.width {
+      2 * blamed[c].size <= checks.count() and every shard in 0..found.height {
+        shards.at(shard, c) == found.at(shard, c) or is_among(shard, blamed[c])
+      }
+    }
+
+    invariant every c in 0..found.width { blamed[c].is_empty() or damaged[..index].has(c) }
+    invariant every c in failing_columns {
+      damaged[..index].has(c) and c < found.width and blamed[c].is_empty()
+    }
+
     if ordinary.corrections(checks, syndromes.column(column)) is some(corrections) {
-      for wrong in corrections { shards.row(wrong.shard)[column] ^= wrong.difference }
+      correct(edit shards, column, corrections)
+      spec blamed = blamed.with_item_at(column, corrections.map(wrong => wrong.shard))
     } else {
       failing_columns.push(column)
     }
   }
 
   checks.code.rebuild(edit shards, checks.missing)
-  for shard in checks.missing {
-    for column in failing_columns { shards.row(shard)[column] = found.row(shard)[column] }
+  restore(edit shards, found, checks.missing, failing_columns)
+  prove every column in 0..found.width {
+    changes(found.down(column), shards.down(column), checks.missing) <= checks.count() / 2
+  } by {
+    parity.changes_are_at_most(
+      found.down(column),
+      shards.down(column),
+      checks.missing,
+      blamed[column],
+    )
   }
+
+  prove every column in failing_columns {
+    every shard in 0..found.height { shards.at(shard, column) == found.at(shard, column) }
+  }
+
+  prove every column in failing_columns { shards.down(column) == found.down(column) }
 
   verdict: Verdict = if failing_columns.is_empty() { :repaired } else { :doubtful }
   Repair { verdict, shards, failing_columns }
+}
+
+inline fn correct(edit shards: Matrix, column: Size, corrections: [ordinary.Correction]) {
+  claim shards.has_shape_of(old shards)
+  claim every shard in 0..shards.height {
+    every c in 0..shards.width {
+      shards.at(shard, c) == (old shards).at(shard, c)
+        or (c == column and is_among(shard, corrections.map(wrong => wrong.shard)))
+    }
+  }
+
+  for wrong in corrections {
+    shards.set(wrong.shard, column, shards.row(wrong.shard)[column] ^ wrong.difference)
+  }
+}
+
+// Puts back what was found in these shards and columns.
+fn restore(edit shards: Matrix, found: Matrix, missing: [Shard], columns: [Size]) {
+  proved require shards.has_shape_of(found)
+  claim matches_outside(shards, old shards, missing)
+  claim every shard in missing {
+    every column in columns {
+      shard < found.height
+        and column < found.width
+        and shards.at(shard, column) == found.at(shard, column)
+    }
+  }
+
+  for index, shard in missing {
+    invariant matches_outside(shards, old shards, missing)
+    invariant every done in missing[..index] {
+      every column in columns {
+        done < found.height
+          and column < found.width
+          and shards.at(done, column) == found.at(done, column)
+      }
+    }
+
+    for column in columns { shards.set(shard, column, found.row(shard)[column]) }
+  }
 }
