@@ -38,6 +38,7 @@ pub type Source {
   pub readonly sizes: List<Size>,
   shards: List<io.File?>,
 }
+  claim @shards.size == @manifest.code.shard_count() and @sizes.size == @shards.size
 
 pub fn Source.open(folder: Path) -> Source {
   manifest = json.decode<Manifest>(io.read("{folder}/{manifest_name}")) catch json.Error(problem) {
@@ -80,6 +81,10 @@ pub fn read_into(edit bytes: [u8], file: io.File, offset: Size) {
 
 // Reads the columns from `start` up to `end`. Bytes that a shard lacks are read as zeros.
 pub fn Source.read(self, start: Size, end: Size) -> Matrix {
+  claim if succeeds {
+    result.height == @manifest.code.shard_count() and result.width == end - start
+  }
+
   var stripe = Matrix.zeros(@shards.size, end - start)
   for shard, size in @sizes {
     if @shards[shard] is some(file) and size > start {

@@ -1,7 +1,8 @@
 // The damage map, which has a line for each shard that's at fault in each damaged region.
 import ./archive { shard_name }
 import ./code { Code, Shard, max_shards }
-import ./matrix { Matrix }
+import ./matrix { Matrix, is_rising }
+import ./parity { is_among }
 import ./window { Repair, Verdict }
 
 pub const file_name = "damage-map.tsv"
@@ -26,16 +27,121 @@ table status_of(fault: Fault, verdict: Verdict) -> Str {
 data Entry { fault: Fault, start: Size, end: Size, count: Size }
 
 // One window, or a run of them that have the same faults and verdict.
-pub type Region { start: Size, end: Size, verdict: Verdict, entries: List<Entry> }
+pub type Region { start: Size, end: Size, pub readonly verdict: Verdict, entries: List<Entry> }
+  claim @start <= @end
+  claim every entry in @entries { @start <= entry.start <= entry.end <= @end }
+
+// Whether a line of the region has this fault, and this offset in its range.
+pub spec fn Region.covers(self, fault: Fault, offset: Int) -> Bool {
+  is_covered(@entries, fault, offset)
+}
+
+spec fn is_covered(entries: [Entry], fault: Fault, offset: Int) -> Bool {
+  any entry in entries { entry.fault == fault and entry.start <= offset < entry.end }
+}
+
+// How many times the region's lines say that this fault was found.
+pub spec fn Region.count_of(self, fault: Fault) -> Int { count_in(@entries, fault) }
+
+spec fn count_in(entries: [Entry], fault: Fault) -> Int {
+  entries.sum(entry => if entry.fault == fault { entry.count } else { 0 })
+}
+
+spec fn differences(before: [u8], after: [u8]) -> Int {
+  range_list(0, before.size).count(i => before.get(i) != after.get(i))
+}
+
+// How many times a window's repair really has this fault.
+spec fn true_count(fault: Fault, missing: [Shard], found: Matrix, repair: Repair) -> Int {
+  match fault {
+    :wrong(shard) if shard < found.height and not is_among(shard, missing) =>
+      differences(found.across(shard), repair.shards.across(shard))
+    :missing(shard) if shard < found.height and is_among(shard, missing) => found.width
+    :unresolved => repair.failing_columns.size
+    else => 0
+  }
+}
+
+// Whether the region covers each byte of one shard that's missing or was changed.
+pub spec fn Region.covers_shard(
+  self,
+  shard: Shard,
+  missing: [Shard],
+  offset: Int,
+  before: u8,
+  after: u8,
+) -> Bool {
+  covers_byte(@entries, shard, missing, offset, before, after)
+}
+
+spec fn covers_byte(
+  entries: [Entry],
+  shard: Shard,
+  missing: [Shard],
+  offset: Int,
+  before: u8,
+  after: u8,
+) -> Bool {
+  if is_among(shard, missing) { return is_covered(entries, :missing(shard), offset) }
+  before == after or is_covered(entries, :wrong(shard), offset)
+}
+
+spec fn is_before(fault: Fault, end: Int) -> Bool {
+  fault is :wrong(shard) | :missing(shard) and shard < end
+}
 
 // Describes the window that begins at `start`. It goes by the bytes themselves, and not by what the
 // decoder says that it did, so no change can go unreported.
 pub fn Region.of_repair(start: Size, missing: [Shard], found: Matrix, repair: Repair) -> Region {
+  proved require repair.shards.has_shape_of(found) and found.height <= max_shards
+  proved require is_rising(repair.failing_columns)
+  proved require every column in repair.failing_columns { column < found.width }
   claim result.verdict == repair.verdict
+
+  // Every byte that's missing or was changed is on a line, and so is every column that fails.
+  claim every shard in 0..found.height {
+    every column in 0..found.width {
+      result.covers_shard(
+        Shard(shard),
+        missing,
+        start + column,
+        found.at(shard, column),
+        repair.shards.at(shard, column),
+      )
+    }
+  }
+
+  claim every column in repair.failing_columns { result.covers(:unresolved, start + column) }
+
+  // The counts are exact, so no sound shard is blamed.
+  claim every fault: Fault {
+    result.count_of(fault) == true_count(fault, missing, found, repair)
+  }
 
   end = start + found.width
   var entries = List<Entry>()
   for shard in 0..found.height {
+    invariant every entry in entries { start <= entry.start <= entry.end <= end }
+    invariant every fault: Fault {
+      count_in(entries, fault)
+        == if is_before(fault, shard) { true_count(fault, missing, found, repair) } else { 0 }
+    }
+
+    invariant every done in 0..shard {
+      every column in 0..found.width {
+        covers_byte(
+          entries,
+          Shard(done),
+          missing,
+          start + column,
+          found.at(done, column),
+          repair.shards.at(done, column),
+        )
+      }
+    }
+
+    proof matrix.row_holds(found, shard)
+    proof matrix.row_holds(repair.shards, shard)
     if missing.has(Shard(shard)) {
       entries.push(Entry { fault: :missing(shard), start, end, count: found.width })
     } else if found.row(shard) != repair.shards.row(shard) {
@@ -64,23 +170,62 @@ pub fn Region.of_surplus(shard: Shard, start: Size, end: Size) -> Region {
 // The two rows have to differ somewhere.
 simd fn changes_to(shard: Shard, start: Size, before: [u8], after: [u8]) -> Entry {
   require before.size == after.size
+  claim result.fault == :wrong(shard) and result.count == differences(before, after)
+  claim start <= result.start < result.end <= start + before.size
+  claim every i in 0..before.size {
+    before[i] == after[i] or result.start <= start + i < result.end
+  }
 
   var first = 0, last = before.size - 1, count = 0
-  while before[first] == after[first] { first += 1 }
-  while before[last] == after[last] { last -= 1 }
-  for i, byte in before { count += Int(byte != after[i]) }
+  while before[first] == after[first] {
+    invariant every i in 0..first { i < before.size and before[i] == after[i] }
+
+    first += 1
+  }
+
+  while before[last] == after[last] {
+    invariant first <= last < before.size
+      and every i in last + 1..before.size { before[i] == after[i] }
+
+    last -= 1
+  }
+
+  for i, byte in before {
+    invariant count == range_list(0, i).count(k => before.get(k) != after.get(k))
+
+    count += Int(byte != after[i])
+  }
+
   Entry { fault: :wrong(shard), start: start + first, end: start + last + 1, count }
 }
 
 fn Region.is_continued_by(self, next: Region) -> Bool {
+  claim if result {
+    @end == next.start
+      and @verdict == next.verdict
+      and @entries.size == next.entries.size
+      and every i, entry in @entries { entry.fault == next.entries[i].fault }
+  }
+
   @end == next.start
     and @verdict == next.verdict
     and @entries.map(entry => entry.fault) == next.entries.map(entry => entry.fault)
 }
 
 fn Region.extend(edit self, next: Region) {
+  proved require @is_continued_by(next)
+
   @end = next.end
   for index, entry in next.entries {
+    invariant @start == (old self).start and @end == next.end and @verdict == next.verdict
+    invariant @entries.size == next.entries.size
+    invariant every i, was in (old self).entries {
+      @entries[i].fault == was.fault
+        and @entries[i].start == was.start
+        and @entries[i].end == (if i < index { next.entries[i].end } else { was.end })
+        and @entries[i].count == was.count + if i < index { next.entries[i].count } else { 0 }
+    }
+
     @entries[index].end = entry.end
     @entries[index].count += entry.count
   }
