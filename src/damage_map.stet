@@ -214,6 +214,16 @@ fn Region.is_continued_by(self, next: Region) -> Bool {
 
 fn Region.extend(edit self, next: Region) {
   proved require @is_continued_by(next)
+  claim @verdict == (old self).verdict
+  claim every fault: Fault {
+    @count_of(fault) == (old self).count_of(fault) + next.count_of(fault)
+  }
+
+  claim every fault: Fault {
+    every offset: Int {
+      if (old self).covers(fault, offset) or next.covers(fault, offset) { @covers(fault, offset) }
+    }
+  }
 
   @end = next.end
   for index, entry in next.entries {
@@ -226,6 +236,10 @@ fn Region.extend(edit self, next: Region) {
         and @entries[i].count == was.count + if i < index { next.entries[i].count } else { 0 }
     }
 
+    invariant every fault: Fault {
+      @count_of(fault) == (old self).count_of(fault) + count_in(next.entries[..index], fault)
+    }
+
     @entries[index].end = entry.end
     @entries[index].count += entry.count
   }
@@ -234,31 +248,84 @@ fn Region.extend(edit self, next: Region) {
 // A map that's being written. It holds only totals and the latest region, which may yet grow.
 pub type DamageMap {
   code: Code,
-  latest: Region? = none,
+  pub readonly latest: Region? = none,
   totals: Map<(Fault, Verdict), Size> = Map(),
 }
 
 pub fn DamageMap.new(code: Code) -> DamageMap { DamageMap { code } }
 
-// Takes the regions in order, and returns any lines that are now complete.
-pub fn DamageMap.add(edit self, take region: Region) -> Text {
-  for entry in region.entries {
+spec fn covers_as(region: Region?, verdict: Verdict, fault: Fault, offset: Int) -> Bool {
+  region is some(lines) and lines.verdict == verdict and lines.covers(fault, offset)
+}
+
+spec fn count_as(region: Region?, verdict: Verdict, fault: Fault) -> Int {
+  if region is some(lines) and lines.verdict == verdict { lines.count_of(fault) } else { 0 }
+}
+
+spec fn DamageMap.total(self, verdict: Verdict, fault: Fault) -> Int {
+  @totals.get((fault, verdict)) else 0
+}
+
+// Takes the regions in order, and returns the latest one once it can't grow any more.
+pub fn DamageMap.add(edit self, take region: Region) -> Region? {
+  // Joining regions loses no offset, changes no count and changes no verdict.
+  claim every verdict: Verdict {
+    every fault: Fault {
+      every offset: Int {
+        if covers_as(old @latest, verdict, fault, offset)
+            or covers_as(old region, verdict, fault, offset) {
+          covers_as(result, verdict, fault, offset) or covers_as(@latest, verdict, fault, offset)
+        }
+      }
+    }
+  }
+
+  claim every verdict: Verdict {
+    every fault: Fault {
+      count_as(result, verdict, fault) + count_as(@latest, verdict, fault)
+        == count_as(old @latest, verdict, fault) + count_as(old region, verdict, fault)
+    }
+  }
+
+  // The summary and the exit code go by the same faults as the lines.
+  claim every verdict: Verdict {
+    every fault: Fault {
+      @total(verdict, fault)
+        == (old self).total(verdict, fault) + count_as(old region, verdict, fault)
+    }
+  }
+
+  claim every verdict: Verdict {
+    @has(verdict)
+      == ((old self).has(verdict)
+        or (verdict == (old region).verdict and not (old region).entries.is_empty()))
+  }
+
+  for index, entry in region.entries {
+    invariant every verdict: Verdict {
+      every fault: Fault {
+        @total(verdict, fault)
+          == (old self).total(verdict, fault)
+            + if verdict == region.verdict { count_in(region.entries[..index], fault) } else { 0 }
+      }
+    }
+
+    invariant every verdict: Verdict {
+      @has(verdict) == ((old self).has(verdict) or (verdict == region.verdict and index > 0))
+    }
+
     @totals.get_or_insert((entry.fault, region.verdict), 0) += entry.count
   }
 
   if edit @latest is some(latest) and latest.is_continued_by(region) {
     latest.extend(region)
-    return ""
+    return none
   }
 
-  lines = @last_lines()
-  @latest = region
-  lines
+  replace(edit @latest, region)
 }
 
-// The lines that `add` hasn't returned yet.
-pub fn DamageMap.last_lines(self) -> Text {
-  region = @latest else return ""
+pub fn DamageMap.lines_of(self, region: Region) -> Text {
   var lines = ""
   for entry in region.entries {
     (shard, fault) = @words_for(entry.fault)

@@ -16,8 +16,11 @@ fn region(
 
 fn lines_of(regions: [Region]) -> List<Text> {
   var map = DamageMap(two_and_two), text = ""
-  for next in regions { text += map.add(next) }
-  text += map.last_lines()
+  for next in regions {
+    if map.add(next) is some(complete) { text += map.lines_of(complete) }
+  }
+
+  if map.latest is some(last) { text += map.lines_of(last) }
   text.lines().map(line => line.replace("\t", " "))
 }
 

@@ -7,6 +7,7 @@ import ./code { Code, ShardCount, max_shards }
 import ./damage_map { DamageMap }
 import ./repair
 import ./simulation
+import ./window { Verdict }
 
 // Nothing that exists can be overwritten, renamed or removed, since the only way left to get a file
 // that can be written is to create it.
@@ -66,6 +67,10 @@ fn open_to_copy(folder: Path, out: Path) -> Source {
 
 // The exit code and the last line of a repair, which go by its worst window.
 fn conclusion(map: DamageMap) -> (u8, Text) {
+  // Only repairs within the ordinary limit count as success, and damage that's left always shows.
+  claim (result.0 == 0) == every verdict: Verdict { verdict is :repaired or not map.has(verdict) }
+  claim (result.0 == 1) == (map.has(:doubtful) or map.has(:lost))
+
   if map.has(:doubtful) or map.has(:lost) {
     (exit_unrepaired, "Some damage couldn't be repaired.")
   } else if map.has(:less_certain) or map.has(:unchecked) {

@@ -94,18 +94,16 @@ fn MapFile.create(draft: Draft, code: Code) -> MapFile {
 }
 
 fn MapFile.add(edit self, take region: Region) {
-  lines = @map.add(region)
-  @write(lines)
+  if @map.add(region) is some(complete) { @write(@map.lines_of(complete)) }
 }
 
 fn MapFile.finish(take self) -> DamageMap {
-  @write(@map.last_lines())
+  if @map.latest is some(last) { @write(@map.lines_of(last)) }
   @file.sync()
   @map
 }
 
 fn MapFile.write(edit self, lines: Str) {
-  if lines.is_empty() { return }
   @file.write_at(@size, lines)
   @size += lines.size
 }
