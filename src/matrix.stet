@@ -87,17 +87,61 @@ pub inline fn Matrix.set_row(edit self, row: Size, bytes: [u8]) {
 
 // Returns a copy of the columns from `start` up to `end`.
 pub fn Matrix.columns(self, start: Size, end: Size) -> Matrix {
+  require start <= end <= @width
+  claim result.height == @height and result.width == end - start
+  claim every column in 0..result.width { result.down(column) == @down(start + column) }
+
   var cells = List<u8>()
   cells.reserve(@height * (end - start))
-  for index in 0..@height { cells.extend(@row(index)[start..end]) }
-  Matrix { height: @height, width: end - start, cells }
+  for index in 0..@height {
+    invariant cells.size == index * (end - start)
+    invariant every row in 0..index {
+      every column in 0..end - start {
+        cells.get(row * (end - start) + column) == @at(row, start + column)
+      }
+    }
+
+    proof row_holds(self, index)
+    cells.extend(@row(index)[start..end])
+  }
+
+  part = Matrix { height: @height, width: end - start, cells }
+  prove every column in 0..part.width {
+    every row in 0..@height { part.at(row, column) == @at(row, start + column) }
+  }
+
+  part
 }
 
 pub fn Matrix.set_columns(edit self, start: Size, columns: Matrix) {
   require columns.height == @height
+  claim @has_shape_of(old self)
+  claim every column in 0..@width {
+    @down(column)
+      == if start <= column < start + columns.width {
+        columns.down(column - start)
+      } else {
+        (old self).down(column)
+      }
+  }
 
   for index in 0..@height {
+    invariant @has_shape_of(old self)
+    invariant every row in 0..@height {
+      every column in 0..@width {
+        @at(row, column)
+          == if row < index and start <= column < start + columns.width {
+            columns.at(row, column - start)
+          } else {
+            (old self).at(row, column)
+          }
+      }
+    }
+
+    spec before = self
+    proof row_holds(columns, index)
     @row(index)[start..start + columns.width].copy_from(columns.row(index))
+    proof other_rows_stay(before, self, index)
   }
 }
 

@@ -4,6 +4,8 @@ import io
 import ./archive { Draft, Source, stripe_columns }
 import ./code { Code, Shard }
 import ./damage_map { DamageMap, Region }
+import ./matrix { Matrix }
+import ./parity { is_among }
 import ./window
 
 pub type WindowColumns = Size where it >= 1, "has to be at least 1"
@@ -11,6 +13,7 @@ pub type WindowColumns = Size where it >= 1, "has to be at least 1"
 // The columns that one core reads, repairs and writes at a time. They all lack the same shards,
 // and the others can be read as far as `readable_end`.
 data Stripe { start: Size, end: Size, missing: List<Shard>, readable_end: Size }
+  where start < end <= readable_end
 
 pub fn repair_archive(source: Source, window_columns: WindowColumns, out: Path) -> DamageMap {
   draft = Draft.create(out, source.manifest)
@@ -37,17 +40,94 @@ pub fn repair_archive(source: Source, window_columns: WindowColumns, out: Path) 
 
 // A stripe is a whole number of windows, unless it's cut where a shard's file ends.
 fn next_stripe(source: Source, window_columns: WindowColumns, edit offset: Size) -> Stripe? {
+  // The stripes leave out no column, and call a byte missing just if its shard's file lacks it.
+  claim (result is none) == (old offset >= source.manifest.shard_bytes())
+  claim if result is some(stripe) {
+    stripe.start == old offset
+      and stripe.end == offset
+      and offset <= source.manifest.shard_bytes()
+      and every shard, size in source.sizes {
+        if is_among(shard, stripe.missing) {
+          size <= stripe.start
+        } else {
+          size >= stripe.readable_end
+        }
+      }
+  }
+
   start = offset
   shard_bytes = source.manifest.shard_bytes()
   if start >= shard_bytes { return none }
 
   var missing = List<Shard>(), readable_end = shard_bytes
   for shard, size in source.sizes {
+    invariant start < readable_end <= shard_bytes and every listed in missing { listed < shard }
+    invariant every done in 0..shard {
+      if is_among(done, missing) {
+        source.sizes[done] <= start
+      } else {
+        source.sizes[done] >= readable_end
+      }
+    }
+
     if size <= start { missing.push(shard) } else { readable_end = min(readable_end, size) }
   }
 
   offset = min(start + stripe_columns.round_up(window_columns), readable_end)
   Stripe { start, end: offset, missing, readable_end }
+}
+
+// Either a column was sound and is copied as it was, or a region says truly what became of it.
+spec fn is_accounted_for(
+  code: Code,
+  missing: [Shard],
+  regions: [Region],
+  offset: Int,
+  before: [u8],
+  after: [u8],
+) -> Bool {
+  (missing.is_empty() and code.is_sound(before) and after == before)
+    or any region in regions { describes(region, code, missing, offset, before, after) }
+}
+
+spec fn describes(
+  region: Region,
+  code: Code,
+  missing: [Shard],
+  offset: Int,
+  before: [u8],
+  after: [u8],
+) -> Bool {
+  region.verdict.fits(code, missing, before, after)
+    and (code.is_sound(after) or region.covers(:unresolved, offset))
+    and every shard: Shard {
+      shard >= min(before.size, after.size)
+        or region.covers_shard(shard, missing, offset, before[shard], after[shard])
+    }
+}
+
+// The first `count` of the stripe's columns are accounted for. `original` begins at `read_start`.
+spec fn Stripe.is_mapped(
+  self,
+  code: Code,
+  original: Matrix,
+  read_start: Int,
+  repaired: Matrix,
+  regions: [Region],
+  count: Int,
+) -> Bool {
+  repaired.height == original.height
+    and repaired.width == @end - @start
+    and every column in 0..count {
+      is_accounted_for(
+        code,
+        @missing,
+        regions,
+        @start + column,
+        original.down(@start - read_start + column),
+        repaired.down(column),
+      )
+    }
 }
 
 fn repair_stripe(
@@ -56,20 +136,67 @@ fn repair_stripe(
   window_columns: WindowColumns,
   draft: Draft,
 ) -> List<Region> {
-  code = source.manifest.code
-  checks = code.checks(stripe.missing)
+  // It writes the stripe once, and its regions account for every column, from read to write.
+  claim Draft.write.calls.size <= 1
+  claim if succeeds {
+    any Source.read(_, read_start, _) returned original {
+      any Draft.write(_, start, repaired) returned _ {
+        start == stripe.start
+          and stripe.is_mapped(
+            source.manifest.code,
+            original,
+            read_start,
+            repaired,
+            result,
+            stripe.end - start,
+          )
+      }
+    }
+  }
 
-  // Pooling needs up to one independent column for each culprit, so this leaves some to spare.
-  margin = 2 * code.parity_shards
-  read_start = max(stripe.start - margin, 0)
-  original = source.read(read_start, min(stripe.end + margin, stripe.readable_end))
+  code = source.manifest.code
+  read_start = max(stripe.start - margin_of(code), 0)
+  original = source.read(read_start, min(stripe.end + margin_of(code), stripe.readable_end))
+  (repaired, regions) = repair_windows(code, stripe, original, read_start, window_columns)
+  draft.write(stripe.start, repaired)
+  regions
+}
+
+// Pooling needs up to one independent column for each culprit, so this leaves some to spare.
+fn margin_of(code: Code) -> Size { 2 * code.parity_shards }
+
+fn repair_windows(
+  code: Code,
+  stripe: Stripe,
+  original: Matrix,
+  read_start: Size,
+  window_columns: WindowColumns,
+) -> (Matrix, List<Region>) {
+  proved require original.height == code.shard_count()
+  proved require read_start <= stripe.start and stripe.end <= read_start + original.width
+  claim stripe.is_mapped(code, original, read_start, result.0, result.1, stripe.end - stripe.start)
+
+  checks = code.checks(stripe.missing)
+  margin = margin_of(code)
 
   // From here on, columns are counted from `read_start`.
   (stripe_start, stripe_end) = (stripe.start - read_start, stripe.end - read_start)
   var repaired = original.columns(stripe_start, stripe_end), regions = List<Region>()
-  for start in stripe_start..stripe_end by window_columns {
-    end = min(start + window_columns, stripe_end)
+  var next = stripe_start
+  while next < stripe_end {
+    invariant stripe_start <= next <= stripe_end
+    invariant stripe.is_mapped(code, original, read_start, repaired, regions, next - stripe_start)
+    invariant every column in next - stripe_start..repaired.width {
+      repaired.down(column) == original.down(stripe_start + column)
+    }
+
+    (start, end) = (next, min(next + window_columns, stripe_end))
+    next = end
     found = original.columns(start, end)
+    prove every column in start - stripe_start..end - stripe_start {
+      found.down(column - (start - stripe_start)) == original.down(stripe_start + column)
+    }
+
     repair = if checks is some(remaining) {
       (wider_start, wider_end) = (max(start - margin, 0), min(end + margin, original.width))
       window.repair(remaining, found, () => original.columns(wider_start, wider_end)) else continue
@@ -78,11 +205,32 @@ fn repair_stripe(
     }
 
     repaired.set_columns(start - stripe_start, repair.shards)
-    regions.push(Region.of_repair(read_start + start, stripe.missing, found, repair))
+    regions.push(region_of(code, read_start + start, stripe.missing, found, repair))
   }
 
-  draft.write(stripe.start, repaired)
-  regions
+  (repaired, regions)
+}
+
+inline fn region_of(
+  code: Code,
+  start: Size,
+  missing: [Shard],
+  found: Matrix,
+  repair: window.Repair,
+) -> Region {
+  proved require found.height == code.shard_count()
+    and repair.is_labeled_truly(code, missing, found)
+  proved require matrix.is_rising(repair.failing_columns)
+    and every column in repair.failing_columns { column < found.width }
+  proved require every column in 0..found.width {
+    code.is_sound(repair.shards.down(column)) or repair.failing_columns.has(column)
+  }
+
+  claim every column in 0..found.width {
+    describes(result, code, missing, start + column, found.down(column), repair.shards.down(column))
+  }
+
+  Region.of_repair(start, missing, found, repair)
 }
 
 type MapFile { map: DamageMap, file: io.File, size: Size = 0 }
