@@ -10,6 +10,9 @@ import ./window
 
 pub type WindowColumns = Size where it >= 1, "has to be at least 1"
 
+// Each window may have a region, and a stripe's regions wait in memory until its turn in the map.
+const max_windows_per_stripe = 1024
+
 // The columns that one core reads, repairs and writes at a time. They all lack the same shards,
 // and the others can be read as far as `readable_end`.
 data Stripe { start: Size, end: Size, missing: List<Shard>, readable_end: Size }
@@ -73,7 +76,8 @@ fn next_stripe(source: Source, window_columns: WindowColumns, edit offset: Size)
     if size <= start { missing.push(shard) } else { readable_end = min(readable_end, size) }
   }
 
-  offset = min(start + stripe_columns.round_up(window_columns), readable_end)
+  windows = min(stripe_columns.ceil_div(window_columns), max_windows_per_stripe)
+  offset = min(start + windows * window_columns, readable_end)
   Stripe { start, end: offset, missing, readable_end }
 }
 
