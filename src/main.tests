@@ -1,9 +1,13 @@
 // These tests run the real main on a simulated machine.
+import json
 import random
 import server/scenarios {
   CommandResult, check_concurrent, power_loss, read_file, read_file_bytes, remove_file, run_command,
   write_file,
 }
+import ./archive { Manifest }
+import ./run_model { Archive, Outcome }
+import ./samples { shuffled_shards, sound_shards }
 
 const names: List<Text> = [
   "data-000", "data-001", "data-002", "data-003",
@@ -250,4 +254,89 @@ test "of two repairs into one folder, only one goes ahead" with scenarios {
     age("sound data-001 --out aged")
     check_concurrent("repair aged --out fixed", "repair sound --out fixed")
   })
+}
+
+// Makes a small archive with bursts that overlap, and some shards that are short or too long. Its
+// shards begin with `lead` zeros, which are sound and quick to model.
+fn any_archive(lead: Size, edit rng: random.Rng) -> Archive {
+  parity_shards = 1 + max(rng.below(5), rng.below(5))
+  code = Code { data_shards: 1 + rng.below(3), parity_shards }
+  size = 1 + rng.below(40)
+  sound = sound_shards(code, size, edit rng)
+  var files = List.filled_by(code.shard_count(), shard => copy sound.row(shard))
+  for _ in 0..=rng.below(3) {
+    start = rng.below(size)
+    end = min(start + 1 + rng.below(20), size)
+
+    // Half of the bursts are as heavy as pooling can manage.
+    bad_count = if rng.chance(0.5) { parity_shards - 1 } else { rng.below(parity_shards + 1) }
+
+    // With few values, columns often say the same thing, and some bytes are left right.
+    values = if rng.chance(0.3) { 3 } else { 256 }
+    for shard in shuffled_shards(code, edit rng)[..bad_count] {
+      for at in start..end { files[shard][at] ^= u8(rng.below(values)) }
+    }
+  }
+
+  files = files.map(file => List.filled(lead, u8(0)) + file)
+  odds = [0.0, 0.15, 0.15, 0.8][rng.below(4)]
+  for shard in shuffled_shards(code, edit rng)[1..] {
+    if not rng.chance(odds) { continue }
+    match rng.below(4) {
+      0 => files[shard].clear()
+      1 => files[shard].extend(rng.bytes(1 + rng.below(3)))
+      else => files[shard].truncate(lead + rng.below(size))
+    }
+  }
+
+  Archive { parity: code.parity_shards, shard_bytes: lead + size, files }
+}
+
+fn any_window(edit rng: random.Rng) -> Int { [1, 2, 3, 5, 8, 4096][rng.below(6)] }
+
+fn expect_as_modeled(archive: Archive, window: Int) {
+  data_shards = archive.files.size - archive.parity
+  code = Code { data_shards, parity_shards: archive.parity }
+  manifest = json.encode(Manifest { code, content_bytes: data_shards * archive.shard_bytes })
+  shard_names = List.filled_by(archive.files.size, index => archive.name_of(index))
+  scenarios.run(main, autostart: false, files: [("aged/archive.json", copy manifest.bytes)], () => {
+    for index, file in archive.files {
+      if not file.is_empty() { write_file("aged/{shard_names[index]}", file) }
+    }
+
+    exit_code = run_command("repair aged --out fixed --window {window}").exit_code
+    copies = shard_names.map(name => shard("fixed", name))
+    expect Outcome { exit_code, shards: copies, map_lines: map_lines() } == archive.repair(window)
+    expect shard_names.map(name => read_file_bytes("aged/{name}") else []) == archive.files
+  })
+}
+
+test "a whole run's copy, map and exit code are the model's" (seed: u32) with scenarios {
+  var rng = random.new(seed)
+  expect_as_modeled(any_archive(0, edit rng), any_window(edit rng))
+}
+
+test "they're the model's across the edge of a stripe too" (seed: u32) with scenarios {
+  var rng = random.new(seed)
+  window = 1 + rng.below(2)
+  lead = repair.max_windows_per_stripe * window - rng.below(12)
+  expect_as_modeled(any_archive(lead, edit rng), window)
+}
+
+// Generated seeds could all be dull without anyone noticing.
+test "they're the model's for every status, and for pooling with neighbors" with scenarios {
+  set_time_limit(120s)
+  var rng = random.new(1), windows = List<run_model.Window>()
+  for _ in 0..300 {
+    (archive, window) = (any_archive(0, edit rng), any_window(edit rng))
+    expect_as_modeled(archive, window)
+    windows += archive.windows(window)
+  }
+
+  for status in ["repaired", "less-certain", "unchecked", "doubtful", "unrepaired"] {
+    expect windows.any(window => window.status == status and not window.missing.is_empty())
+  }
+
+  expect windows.any(window => window.used_margins and window.missing.is_empty())
+  expect windows.any(window => window.used_margins and not window.missing.is_empty())
 }

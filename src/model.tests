@@ -14,9 +14,8 @@ pub fn plain_product(a: u8, b: u8) -> u8 {
   u8(product)
 }
 
-// Whether changing only the suspects' bytes could make a column check. That's so if it passes the
-// checks that are left after eliminating each suspect from them.
-fn could_be(suspects: [Int], column: [u8], parity: Int) -> Bool {
+// The sums of the checks that are left after eliminating each suspect from them.
+fn sums_without(suspects: [Int], column: [u8], parity: Int) -> List<u8> {
   var points = List.filled(column.size, u8(1))
   for shard in reverse 1..column.size { points[shard - 1] = plain_product(points[shard], 2) }
 
@@ -27,6 +26,7 @@ fn could_be(suspects: [Int], column: [u8], parity: Int) -> Bool {
     }
   }
 
+  var sums = List<u8>()
   for _ in suspects.size..parity {
     var sum = u8(0)
     for shard, point in points {
@@ -34,10 +34,33 @@ fn could_be(suspects: [Int], column: [u8], parity: Int) -> Bool {
       terms[shard] = plain_product(terms[shard], point)
     }
 
-    if sum != 0 { return false }
+    sums.push(sum)
   }
 
-  true
+  sums
+}
+
+// Whether changing only the suspects' bytes could make a column check.
+fn could_be(suspects: [Int], column: [u8], parity: Int) -> Bool {
+  column.all(byte => byte == 0) or sums_without(suspects, column, parity).all(sum => sum == 0)
+}
+
+// Makes a column check, by trying values for each suspect while the others are eliminated.
+pub fn mended(suspects: [Int], column: [u8], parity: Int) -> List<u8> {
+  var bytes = copy column
+  if could_be([], column, parity) { return bytes }
+
+  for suspect in suspects {
+    others = suspects.filter(other => other != suspect)
+    unit = List.filled_by(column.size, shard => u8(Int(shard == suspect)))
+    weight = sums_without(others, unit, parity)[0]
+    excess = sums_without(others, column, parity)[0]
+    for change in 0..256 {
+      if plain_product(weight, u8(change)) == excess { bytes[suspect] ^= u8(change) }
+    }
+  }
+
+  bytes
 }
 
 // Returns all of the smallest sets of shards that, with the missing ones, account for every column.
@@ -56,4 +79,30 @@ pub fn smallest_explanations(columns: [List<u8>], parity: Int, missing: [Int]) -
 
     sets = larger
   }
+}
+
+// Returns the smallest explanation, if no other locator of its degree solves the pooled equations.
+pub fn pooled_answer(columns: [List<u8>], parity: Int, missing: [Int]) -> List<Int>? {
+  culprits = copy smallest_explanations(columns, parity, missing)[0]
+  var equations = List<List<u8>>()
+  for column in columns {
+    sums = sums_without(missing, column, parity)
+    for start in 0..sums.size - culprits.size {
+      equations.push(copy sums[start..start + culprits.size])
+    }
+  }
+
+  if settles_all(equations, culprits.size) { culprits } else { none }
+}
+
+// Whether each unknown in turn has an equation, once those before it have been eliminated.
+fn settles_all(take equations: List<List<u8>>, unknowns: Int) -> Bool {
+  for unknown in 0..unknowns {
+    pivot = equations.remove(equations.find_where(terms => terms[unknown] != 0) else return false)
+    equations = equations.map(terms => List.filled_by(unknowns, i => {
+      plain_product(terms[i], pivot[unknown]) ^ plain_product(pivot[i], terms[unknown])
+    }))
+  }
+
+  true
 }

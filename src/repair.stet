@@ -11,7 +11,7 @@ import ./window
 pub type WindowColumns = Size where it >= 1, "has to be at least 1"
 
 // Each window may have a region, and a stripe's regions wait in memory until its turn in the map.
-const max_windows_per_stripe = 1024
+pub const max_windows_per_stripe = 1024
 
 // The columns that one core reads, repairs and writes at a time. They all lack the same shards,
 // and the others can be read as far as `readable_end`.
