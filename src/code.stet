@@ -27,6 +27,13 @@ pub fn Code.point(self, shard: Shard) -> u8 {
 
 pub spec fn Code.is_sound(self, column: [u8]) -> Bool { parity.is_sound(column, @parity_shards) }
 
+// Whether damage within the ordinary limit could have turned `original` into `found`.
+pub spec fn Code.is_lightly_damaged(self, original: [u8], found: [u8], missing: [Shard]) -> Bool {
+  original.size == found.size
+    and @is_sound(original)
+    and parity.is_within_limit(found, original, missing, @parity_shards)
+}
+
 // Whether these are exactly the columns that fail a parity check, in order.
 pub spec fn Code.fails_just(self, shards: Matrix, columns: [Size]) -> Bool {
   is_rising(columns)

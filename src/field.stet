@@ -179,3 +179,41 @@ proof fn powers_double(exponent: Int) {
 }
 
 proof fn product_by_two(a: u8) { claim product(a, 2) == double(a) by bits }
+
+pub proof fn product_commutes(a: u8, b: u8) { claim product(a, b) == product(b, a) by bits }
+
+pub proof fn product_associates(a: u8, b: u8, c: u8) {
+  claim product(a, product(b, c)) == product(product(a, b), c) by bits
+}
+
+pub proof fn product_by_one(a: u8) { claim product(1, a) == a and product(a, 1) == a by bits }
+
+pub proof fn factors_swap(a: u8, b: u8, c: u8) {
+  claim product(a, product(b, c)) == product(b, product(a, c))
+
+  product_associates(a, b, c)
+  product_associates(b, a, c)
+  product_commutes(a, b)
+}
+
+pub proof fn sum_times(a: u8, b: u8, c: u8) {
+  claim product(a ^ b, c) == product(a, c) ^ product(b, c) by bits
+}
+
+pub proof fn powers_differ(a: Int, b: Int) {
+  require 0 <= a < nonzero_count, 0 <= b < nonzero_count, a != b
+  claim power(2, a) != power(2, b)
+
+  powers_are_right(a)
+  powers_are_right(b)
+  table_has_no_repeat(a, b)
+}
+
+proof fn table_has_no_repeat(a: Int, b: Int) {
+  require 0 <= a < nonzero_count, 0 <= b < nonzero_count, a != b
+  claim powers[a] != powers[b] by bits
+}
+
+pub proof fn sums_regroup(a: u8, b: u8, c: u8, d: u8) {
+  claim (a ^ b) ^ (c ^ d) == (a ^ c) ^ (b ^ d) by bits
+}

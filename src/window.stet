@@ -1,5 +1,6 @@
 // Repairs one window of columns, and says how far the repair can be trusted.
 import ./code { Checks, Code, Shard, matches_outside }
+import ./distance
 import ./matrix { Matrix }
 import ./ordinary
 import ./parity { changes, is_among, is_within_limit }
@@ -253,5 +254,25 @@ fn restore(edit shards: Matrix, found: Matrix, missing: [Shard], columns: [Size]
     }
 
     for column in columns { shards.set(shard, column, found.row(shard)[column]) }
+  }
+}
+
+// A label can be trusted. If a column's real damage was within the ordinary limit, and it's written
+// as a sound one that isn't labeled less certain, then it's the original.
+pub proof fn labels_can_be_trusted(
+  verdict: Verdict,
+  code: Code,
+  missing: [Shard],
+  original: [u8],
+  found: [u8],
+  written: [u8],
+) {
+  require found.size == code.shard_count(), written.size == found.size
+  require code.is_lightly_damaged(original, found, missing),
+    verdict.fits(code, missing, found, written)
+  claim if code.is_sound(written) and verdict is not :less_certain { written == original }
+
+  if code.is_sound(written) and verdict is not :less_certain {
+    distance.original_is_unique(found, original, written, missing, code.parity_shards)
   }
 }
