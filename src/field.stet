@@ -51,7 +51,11 @@ pub inline fn multiply(a: u8, b: u8) -> u8 {
 
 pub fn divide(a: u8, b: u8) -> u8 {
   require b != 0
+  claim product(result, b) == a
 
+  proof inverses_are_right(b)
+  proof product_associates(a, inverses[b], b)
+  proof product_by_one(a)
   multiply(a, inverses[b])
 }
 
@@ -217,3 +221,5 @@ proof fn table_has_no_repeat(a: Int, b: Int) {
 pub proof fn sums_regroup(a: u8, b: u8, c: u8, d: u8) {
   claim (a ^ b) ^ (c ^ d) == (a ^ c) ^ (b ^ d) by bits
 }
+
+proof fn inverses_are_right(a: u8) { claim a == 0 or product(inverses[a], a) == 1 by bits }

@@ -1,6 +1,8 @@
 // Ordinary decoding, which takes one column alone, and spends two checks on each wrong byte.
 import ./code { Checks, Shard, max_shards }
+import ./distance { nonzero_count }
 import ./field
+import ./recurrences { applied, explains, generates, is_shifted_sum, item }
 
 // The shard's byte is put right by adding `difference`.
 pub data Correction { shard: Shard, difference: u8 }
@@ -26,25 +28,56 @@ pub fn is_within_limit(checks: Checks, wrong_shards: Size) -> Bool {
 
 // Finds the shortest recurrence that the syndromes follow, by the Berlekamp-Massey algorithm.
 fn shortest_locator(syndromes: [u8]) -> List<u8> {
+  claim result.size >= 1
+    and generates(result.reversed(), result.size - 1, syndromes, syndromes.size)
+  claim every errors: List<u8> {
+    if explains(errors, syndromes) { result.size - 1 <= nonzero_count(errors) }
+  }
+
   var recurrence = [u8(0); max_shards], length = 0
   recurrence[0] = 1
 
   // The recurrence as it was before it last grew, and by how much and where it then failed.
   var earlier = recurrence, earlier_length = 0, earlier_discrepancy = u8(1), earlier_at = -1
   for at in 0..syndromes.size {
+    invariant generates(recurrence, length, syndromes, at)
+      and generates(earlier, earlier_length, syndromes, earlier_at)
+    invariant length == earlier_at + 1 - earlier_length and earlier_at < at
+    invariant length == 0
+      or earlier_discrepancy == applied(earlier, earlier_length + 1, syndromes, earlier_at)
+    invariant every errors: List<u8> {
+      if explains(errors, syndromes) { length <= nonzero_count(errors) }
+    }
+
     var discrepancy = u8(0)
-    for i in 0..=length {
+    for i in 0..length + 1 {
+      invariant discrepancy == applied(recurrence, i, syndromes, at)
+
       discrepancy ^= field.multiply(recurrence[i], syndromes[at - i])
     }
 
     if discrepancy == 0 { continue }
 
+    // There are too many errors for this recurrence to have found them.
+    prove every errors: List<u8> {
+      if explains(errors, syndromes) { length + nonzero_count(errors) > at }
+    } by {
+      if length + nonzero_count(errors) <= at {
+        recurrences.long_run_finds_errors(errors, recurrence, length, syndromes, at)
+      }
+    }
+
     failed = recurrence
     factor = field.divide(discrepancy, earlier_discrepancy)
-    for i in 0..=earlier_length {
+    for i in 0..earlier_length + 1 {
+      invariant is_shifted_sum(recurrence, failed, factor, earlier, i, at - earlier_at)
+
       recurrence[i + at - earlier_at] ^= field.multiply(factor, earlier[i])
     }
 
+    proof recurrences.failure_cancels(
+      recurrence, failed, length, factor, earlier, earlier_length, earlier_at, syndromes, at,
+    )
     if 2 * length <= at {
       earlier = failed
       (earlier_length, earlier_discrepancy, earlier_at) = (length, discrepancy, at)
@@ -52,7 +85,14 @@ fn shortest_locator(syndromes: [u8]) -> List<u8> {
     }
   }
 
-  recurrence[..length + 1].reversed()
+  locator = recurrence[..length + 1].reversed()
+  prove every at in length..syndromes.size {
+    applied(locator.reversed(), length + 1, syndromes, at) == 0
+  } by {
+    recurrences.same_taps(locator.reversed(), recurrence, length + 1, syndromes, at)
+  }
+
+  locator
 }
 
 // Dividing the locator by this shard's root gives a polynomial that's zero for the other wrong
