@@ -6,6 +6,7 @@
 import ./field
 import ./matrix { Matrix, is_rising }
 import ./parity
+import ./recurrences
 
 // Each shard needs a nonzero point of its own.
 pub const max_shards = field.nonzero_count
@@ -83,10 +84,12 @@ fn Code.shards_except(self, left_out: [Shard]) -> List<Shard> {
 
 // The product of the differences between a shard's point and those of the other shards in `roots`.
 fn Code.weight(self, shard: Shard, roots: [Shard]) -> u8 {
-  claim if roots.is_empty() { result == 1 }
+  claim roots.has(shard) or result == parity.scale(@shard_count(), shard, roots, roots.size)
 
   var product = u8(1)
-  for root in roots {
+  for index, root in roots {
+    invariant roots.has(shard) or product == parity.scale(@shard_count(), shard, roots, index)
+
     if root != shard {
       product = field.multiply(product, @point(shard) ^ @point(root))
     }
@@ -104,14 +107,19 @@ pub type Checks {
 }
   claim @weights.height == @code.parity_shards - @missing.size
   claim @weights.width == @code.shard_count()
-  // With nothing missing, they're the code's real parity checks.
-  claim if @missing.is_empty() {
-    every shard in 0..@weights.width { has_powers(@weights, shard, @weights.height) }
-  }
+  // They're the code's real parity checks.
+  claim every shard in 0..@weights.width { has_weights(@weights, @missing, shard, @weights.height) }
 
-spec fn has_powers(weights: Matrix, shard: Int, count: Int) -> Bool {
+spec fn true_weight(shard_count: Int, missing: [Shard], shard: Int, check: Int) -> u8 {
+  field.product(
+    field.power(parity.point(shard_count, shard), check),
+    parity.scale(shard_count, shard, missing, missing.size),
+  )
+}
+
+spec fn has_weights(weights: Matrix, missing: [Shard], shard: Int, count: Int) -> Bool {
   every check in 0..count {
-    weights.at(check, shard) == field.power(parity.point(weights.width, shard), check)
+    weights.at(check, shard) == true_weight(weights.width, missing, shard, check)
   }
 }
 
@@ -124,21 +132,33 @@ pub fn Code.checks(self, missing: [Shard]) -> Checks? {
   var weights = Matrix.zeros(count, @shard_count())
   for shard in 0..@shard_count() {
     invariant weights.height == count and weights.width == @shard_count()
-    invariant if missing.is_empty() {
-      every done in 0..shard { has_powers(weights, done, count) }
-    }
+    invariant every done in 0..shard { has_weights(weights, missing, done, count) }
+    invariant every later in shard..weights.width { weights.is_zero_in(later) }
 
-    if missing.has(shard) { continue }
-    var weight = @weight(shard, missing)
-    for check in 0..count {
-      invariant weights.height == count and weights.width == @shard_count()
-      invariant if missing.is_empty() {
-        (every done in 0..shard { has_powers(weights, done, count) })
-          and has_powers(weights, shard, check)
-          and weight == field.power(parity.point(weights.width, shard), check)
+    if missing.has(shard) {
+      proof parity.missing_scale_is_zero(weights.width, shard, missing, missing.size)
+      prove every check in 0..count { true_weight(weights.width, missing, shard, check) == 0 } by {
+        field.product_is_zero(field.power(parity.point(weights.width, shard), check), 0)
       }
 
+      continue
+    }
+
+    var weight = @weight(shard, missing)
+    proof field.product_by_one(weight)
+    for check in 0..count {
+      invariant weights.height == count and weights.width == @shard_count()
+      invariant every done in 0..shard { has_weights(weights, missing, done, count) }
+      invariant every later in shard + 1..weights.width { weights.is_zero_in(later) }
+      invariant has_weights(weights, missing, shard, check)
+      invariant weight == true_weight(weights.width, missing, shard, check)
+
       weights.set(check, shard, weight)
+      proof parity.next_weight(
+        parity.point(weights.width, shard),
+        check,
+        parity.scale(weights.width, shard, missing, missing.size),
+      )
       weight = field.multiply(weight, @point(shard))
     }
   }
@@ -155,10 +175,22 @@ pub fn Code.failing_columns(self, shards: Matrix) -> List<Size> {
 
 pub fn Checks.count(self) -> Size { @weights.height }
 
+// Whether these are the check sums of each column of the shards, with the missing ones left out.
+pub spec fn Checks.are_syndromes(self, sums: Matrix, shards: Matrix) -> Bool {
+  shards.height == @code.shard_count()
+    and sums.height == @count()
+    and sums.width == shards.width
+    and every column in 0..shards.width {
+      every check in 0..@count() {
+        sums.at(check, column)
+          == parity.check_sum(parity.scaled(shards.down(column), @missing, @missing.size), check)
+      }
+    }
+}
+
 // Returns each check's sum for each column. These depend only on the damage, and not on the data.
 pub fn Checks.syndromes(self, shards: Matrix) -> Matrix {
-  claim shards.height == @code.shard_count()
-  claim result.height == @count() and result.width == shards.width
+  claim @are_syndromes(result, shards)
   claim if @missing.is_empty() {
     every column in 0..shards.width {
       result.is_zero_in(column) == @code.is_sound(shards.down(column))
@@ -168,15 +200,35 @@ pub fn Checks.syndromes(self, shards: Matrix) -> Matrix {
   sums = @weights.times(shards)
   prove every column in 0..shards.width {
     every check in 0..@count() {
-      if @missing.is_empty() {
-        sums.at(check, column) == parity.check_sum(shards.down(column), check)
-      }
+      sums.at(check, column)
+        == parity.check_sum(parity.scaled(shards.down(column), @missing, @missing.size), check)
     }
   } by {
-    parity.dot_is_check_sum(@weights.across(check), shards.down(column), check)
+    parity.dot_is_check_sum(
+      @weights.across(check),
+      shards.down(column),
+      @missing,
+      check,
+      shards.height,
+    )
+  }
+
+  prove every column in 0..shards.width {
+    parity.scaled(shards.down(column), @missing, 0) == shards.down(column)
+  } by {
+    parity.nothing_to_scale(shards.down(column), @missing)
   }
 
   sums
+}
+
+// Whether the checks can see a shard, which they can't if it's missing.
+pub spec fn Checks.sees(self, shard: Int) -> Bool {
+  parity.scale(@weights.width, shard, @missing, @missing.size) != 0
+}
+
+pub spec fn Checks.names(self, locator: [u8], shard: Int) -> Bool {
+  @sees(shard) and recurrences.is_root(locator.reversed(), locator.size, @weights.width, shard)
 }
 
 // A locator is a polynomial, lowest term first and ending in 1, whose roots are the points of the
@@ -184,16 +236,41 @@ pub fn Checks.syndromes(self, shards: Matrix) -> Matrix {
 pub fn Checks.locate(self, locator: [u8]) -> List<Shard>? {
   require 1 <= locator.size <= @count()
   claim if result is some(shards) { shards.size == locator.size - 1 and shards.size < @count() }
+  claim (result is not none)
+    == (range_list(0, @weights.width).count(shard => @names(locator, shard)) == locator.size - 1)
 
   var values = [u8(0); max_shards]
   for power, coefficient in locator {
+    invariant every shard in 0..@weights.width {
+      values[shard] == field.dot(locator, @weights.down(shard), power)
+    }
+
+    proof matrix.row_holds(@weights, power)
     field.add_scaled(edit values[..@weights.width], @weights.row(power), coefficient)
   }
 
   var shards = List<Shard>()
+  proof matrix.row_holds(@weights, 0)
   for shard, weight in @weights.row(0) {
+    invariant shards.size == range_list(0, shard).count(done => @names(locator, done))
+
+    proof value_is_zero_at_roots(self, locator, shard)
     if values[shard] == 0 and weight != 0 { shards.push(shard) }
   }
 
   if shards.size == locator.size - 1 { shards } else { none }
+}
+
+proof fn value_is_zero_at_roots(checks: Checks, locator: [u8], shard: Int) {
+  require 1 <= locator.size <= checks.count(), 0 <= shard < checks.weights.width
+  claim checks.names(locator, shard)
+    == (field.dot(locator, checks.weights.down(shard), locator.size) == 0
+      and checks.weights.at(0, shard) != 0)
+
+  x = parity.point(checks.weights.width, shard)
+  scale = parity.scale(checks.weights.width, shard, checks.missing, checks.missing.size)
+  recurrences.dot_is_value(locator, checks.weights.down(shard), x, scale, locator.size)
+  field.product_by_one(scale)
+  field.product_is_zero(0, field.product(field.power(x, locator.size), scale))
+  field.product_is_zero(recurrences.value_at(locator.reversed(), locator.size, x), scale)
 }

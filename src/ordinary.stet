@@ -7,14 +7,33 @@ import ./recurrences { applied, explains, generates, is_shifted_sum, item }
 // The shard's byte is put right by adding `difference`.
 pub data Correction { shard: Shard, difference: u8 }
 
+// Whether the syndromes come from errors that are within the ordinary limit.
+pub spec fn is_decodable(checks: Checks, errors: [u8], syndromes: [u8]) -> Bool {
+  errors.size == checks.weights.width
+    and explains(errors, syndromes)
+    and 2 * nonzero_count(errors) <= checks.count()
+    and every shard in 0..errors.size { errors[shard] == 0 or checks.sees(shard) }
+}
+
 // Returns the only corrections within the ordinary limit that account for a column's syndromes, or
 // none if the column is beyond that limit.
 pub fn corrections(checks: Checks, syndromes: [u8]) -> List<Correction>? {
   require syndromes.size == checks.count(), checks.count() > 0
   claim if result is some(found) { 2 * found.size <= checks.count() }
+  claim every errors: List<u8> {
+    if is_decodable(checks, errors, syndromes) { result is not none }
+  }
 
   locator = shortest_locator(syndromes)
   if not is_within_limit(checks, locator.size - 1) { return none }
+  prove every errors: List<u8> {
+    if is_decodable(checks, errors, syndromes) {
+      range_list(0, errors.size).count(shard => checks.names(locator, shard)) == locator.size - 1
+    }
+  } by {
+    locator_names_the_errors(checks, errors, syndromes, locator)
+  }
+
   shards = try checks.locate(locator)
   shards.map(shard => Correction {
     shard,
@@ -107,4 +126,19 @@ fn difference_at(checks: Checks, shard: Shard, locator: [u8], syndromes: [u8]) -
   }
 
   field.divide(sum, field.multiply(quotient_at_point, checks.weights.row(0)[shard]))
+}
+
+proof fn locator_names_the_errors(checks: Checks, errors: [u8], syndromes: [u8], locator: [u8]) {
+  require is_decodable(checks, errors, syndromes), syndromes.size == checks.count()
+  require generates(locator.reversed(), locator.size - 1, syndromes, syndromes.size)
+  require locator.size - 1 <= nonzero_count(errors)
+  claim range_list(0, errors.size).count(shard => checks.names(locator, shard)) == locator.size - 1
+
+  taps = locator.reversed()
+  recurrences.long_run_finds_errors(errors, taps, locator.size - 1, syndromes, syndromes.size)
+  recurrences.roots_are_few(taps, locator.size, errors.size)
+  named = range_list(0, errors.size).count(shard => checks.names(locator, shard))
+  prove nonzero_count(errors) <= named
+  prove named <= range_list(0, errors.size)
+    .count(shard => recurrences.is_root(taps, locator.size, errors.size, shard))
 }

@@ -74,15 +74,81 @@ pub proof fn changes_are_at_most(before: [u8], after: [u8], missing: [Shard], cu
   )
 }
 
-pub proof fn dot_is_check_sum(weights: [u8], column: [u8], check: Int) {
-  require weights.size == column.size
-  require every shard in 0..column.size {
-    weights[shard] == power(point(column.size, shard), check)
+// What a shard's bytes are multiplied by, to leave the first `count` missing shards out of a check.
+pub spec fn scale(shard_count: Int, shard: Int, missing: [Shard], count: Int) -> u8 {
+  if not 0 < count <= missing.size { return 1 }
+  product(
+    scale(shard_count, shard, missing, count - 1),
+    point(shard_count, shard) ^ point(shard_count, missing[count - 1]),
+  )
+}
+
+pub spec fn scaled(column: [u8], missing: [Shard], count: Int) -> [u8] {
+  opaque
+
+  claim result.size == column.size
+  claim every shard in 0..column.size {
+    result[shard] == product(scale(column.size, shard, missing, count), column[shard])
   }
 
-  claim field.dot(weights, column, column.size) == check_sum(column, check)
+  range_list(0, column.size)
+    .map(shard => product(scale(column.size, shard, missing, count), column.get(shard) else 0))
+}
 
-  prove every count in 0..=column.size {
-    field.dot(weights, column, count) == partial_sum(column, check, count)
+pub proof fn missing_scale_is_zero(shard_count: Int, shard: Int, missing: [Shard], count: Int) {
+  require 0 <= count <= missing.size, any i in 0..count { missing[i] == shard }
+  claim scale(shard_count, shard, missing, count) == 0
+
+  last = count - 1
+  field.product_is_zero(
+    scale(shard_count, shard, missing, last),
+    point(shard_count, shard) ^ point(shard_count, missing[last]),
+  )
+  if missing[last] != shard { missing_scale_is_zero(shard_count, shard, missing, last) }
+}
+
+pub proof fn next_weight(x: u8, check: Int, factor: u8) {
+  require check >= 0
+  claim product(power(x, check + 1), factor) == product(product(power(x, check), factor), x)
+
+  field.product_associates(power(x, check), x, factor)
+  field.product_associates(power(x, check), factor, x)
+  field.product_commutes(x, factor)
+}
+
+pub proof fn dot_is_check_sum(
+  weights: [u8],
+  column: [u8],
+  missing: [Shard],
+  check: Int,
+  count: Int,
+) {
+  require weights.size == column.size, 0 <= count <= column.size
+  require every shard in 0..column.size {
+    weights[shard] == product(
+      power(point(column.size, shard), check),
+      scale(column.size, shard, missing, missing.size),
+    )
+  }
+
+  claim field.dot(weights, column, count)
+    == partial_sum(scaled(column, missing, missing.size), check, count)
+
+  if count > 0 {
+    last = count - 1
+    dot_is_check_sum(weights, column, missing, check, last)
+    field.product_associates(
+      power(point(column.size, last), check),
+      scale(column.size, last, missing, missing.size),
+      column[last],
+    )
+  }
+}
+
+pub proof fn nothing_to_scale(column: [u8], missing: [Shard]) {
+  claim scaled(column, missing, 0) == column
+
+  prove every shard in 0..column.size { scaled(column, missing, 0)[shard] == column[shard] } by {
+    field.product_by_one(column[shard])
   }
 }

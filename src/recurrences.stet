@@ -4,7 +4,7 @@
 // locator.
 import ./code { max_shards }
 import ./distance { nonzero_count }
-import ./field { product }
+import ./field { power, product }
 import ./parity { check_sum, is_sound, point }
 
 pub spec fn item(bytes: [u8], index: Int) -> u8 { bytes.get(index) else 0 }
@@ -249,5 +249,119 @@ pub proof fn failure_cancels(
     zero_taps_add_nothing(taps, length, longer + 1, syndromes, step)
     prove step == at or applied(earlier, earlier_length + 1, syndromes, step - shift) == 0
     prove step == at or applied(taps, length + 1, syndromes, step) == 0
+  }
+}
+
+pub spec fn is_root(taps: [u8], count: Int, shard_count: Int, shard: Int) -> Bool {
+  value_at(taps, count, point(shard_count, shard)) == 0
+}
+
+// What's left of the polynomial after dividing it by x - root.
+spec fn quotient(taps: [u8], count: Int, root: u8) -> [u8] {
+  opaque
+
+  claim every i in 0..count { item(result, i) == value_at(taps, i + 1, root) }
+
+  range_list(0, count).map(i => value_at(taps, i + 1, root))
+}
+
+proof fn division_is_exact(taps: [u8], divided: [u8], count: Int, root: u8, x: u8) {
+  require count >= 1, every i in 0..count - 1 { item(divided, i) == value_at(taps, i + 1, root) }
+  claim value_at(taps, count, x)
+    == product(x ^ root, value_at(divided, count - 1, x)) ^ value_at(taps, count, root)
+
+  if count == 1 {
+    field.product_is_zero(x, 0)
+    field.product_is_zero(root, 0)
+    field.product_is_zero(x ^ root, 0)
+    prove value_at(taps, 1, x) == item(taps, 0) and value_at(taps, 1, root) == item(taps, 0)
+  } else {
+    division_is_exact(taps, divided, count - 1, root, x)
+    (so_far, remainder) = (value_at(divided, count - 2, x), value_at(taps, count - 1, root))
+    division_step(x, root, so_far, remainder, item(taps, count - 1))
+    prove value_at(divided, count - 1, x) == product(x, so_far) ^ remainder
+  }
+}
+
+proof fn division_step(x: u8, root: u8, so_far: u8, remainder: u8, tap: u8) {
+  claim product(x, product(x ^ root, so_far) ^ remainder) ^ tap
+    == product(x ^ root, product(x, so_far) ^ remainder) ^ (product(root, remainder) ^ tap)
+
+  field.product_distributes(x, product(x ^ root, so_far), remainder)
+  field.product_distributes(x ^ root, product(x, so_far), remainder)
+  field.factors_swap(x, x ^ root, so_far)
+  field.sum_times(x, root, remainder)
+  field.sums_regroup(
+    product(x, product(x ^ root, so_far)) ^ product(x, remainder),
+    product(root, remainder),
+    tap,
+    product(root, remainder),
+  )
+}
+
+// A polynomial has no more roots than its degree.
+pub proof fn roots_are_few(taps: [u8], count: Int, shard_count: Int) {
+  require count >= 1, item(taps, 0) == 1, 0 <= shard_count <= max_shards
+  claim range_list(0, shard_count).count(shard => is_root(taps, count, shard_count, shard)) < count
+  decreases count
+
+  prove every x: u8 { value_at(taps, 1, x) == 1 } by { field.product_is_zero(x, 0) }
+
+  if range_list(0, shard_count).find_where(shard => is_root(taps, count, shard_count, shard))
+      is some(first) {
+    root = point(shard_count, first)
+    divided = quotient(taps, count, root)
+    roots_are_few(divided, count - 1, shard_count)
+    prove every shard in 0..shard_count {
+      if is_root(taps, count, shard_count, shard) {
+        shard == first or is_root(divided, count - 1, shard_count, shard)
+      }
+    } by {
+      x = point(shard_count, shard)
+      division_is_exact(taps, divided, count, root, x)
+      distance.points_differ(shard_count, shard, first)
+      field.product_is_zero(x ^ root, value_at(divided, count - 1, x))
+    }
+
+    distance.count_of_either(
+      shard_count,
+      shard => is_root(taps, count, shard_count, shard),
+      shard => shard == first,
+      shard => is_root(divided, count - 1, shard_count, shard),
+    )
+    prove range_list(0, shard_count).count(shard => shard == first) <= 1
+  }
+}
+
+// Weighting a locator's terms, lowest first, by the powers of x gives its value there.
+pub proof fn dot_is_value(locator: [u8], weights: [u8], x: u8, scale: u8, done: Int) {
+  require 0 <= done <= locator.size, locator.size <= weights.size
+  require every k in 0..locator.size { weights[k] == product(power(x, k), scale) }
+  claim product(value_at(locator.reversed(), locator.size, x), scale)
+    == product(value_at(locator.reversed(), locator.size - done, x), product(power(x, done), scale))
+      ^ field.dot(locator, weights, done)
+
+  if done == 0 {
+    field.product_by_one(scale)
+  } else {
+    last = done - 1
+    higher = value_at(locator.reversed(), locator.size - done, x)
+    dot_is_value(locator, weights, x, scale, last)
+    parity.next_weight(x, last, scale)
+    field.sum_times(product(x, higher), locator[last], weights[last])
+    field.product_commutes(x, higher)
+    field.product_associates(higher, x, weights[last])
+    field.product_commutes(x, weights[last])
+    prove value_at(locator.reversed(), locator.size - last, x) == product(x, higher) ^ locator[last]
+    prove field.dot(locator, weights, done)
+      == field.dot(locator, weights, last) ^ product(locator[last], weights[last])
+    prove product(product(x, higher), weights[last])
+      == product(higher, product(power(x, done), scale))
+    field.sums_regroup(
+      product(product(x, higher), weights[last]),
+      product(locator[last], weights[last]),
+      0,
+      field.dot(locator, weights, last),
+    )
   }
 }
