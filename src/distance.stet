@@ -2,7 +2,9 @@
 // repair within the ordinary limit can only give back the original. None of this runs.
 import ./code { Shard, max_shards }
 import ./field { power, product }
-import ./parity { changes, check_sum, is_among, is_sound, is_within_limit, partial_sum, point }
+import ./parity {
+  changes, check_sum, is_among, is_sound, is_within_limit, partial_sum, point, scaled,
+}
 
 pub spec fn nonzero_count(column: [u8]) -> Int {
   range_list(0, column.size).count(shard => (column.get(shard) else 0) != 0)
@@ -215,4 +217,29 @@ pub proof fn count_of_either(
   }
 
   claim range_list(0, size).count(f) <= range_list(0, size).count(g) + range_list(0, size).count(h)
+}
+
+// Each missing shard that's left out costs one check.
+pub proof fn scaling_is_sound(column: [u8], missing: [Shard], count: Int, checks: Int) {
+  require is_sound(column, checks), 0 <= count <= missing.size
+  claim is_sound(scaled(column, missing, count), checks - count)
+
+  if count == 0 {
+    parity.nothing_to_scale(column, missing)
+  } else {
+    before = scaled(column, missing, count - 1)
+    root = point(column.size, missing[count - 1])
+    scaling_is_sound(column, missing, count - 1, checks)
+    elimination_is_sound(before, root, checks - (count - 1))
+    prove every shard in 0..column.size {
+      scaled(column, missing, count)[shard] == eliminated(before, root)[shard]
+    } by {
+      (factor, scale) =
+        (point(column.size, shard) ^ root, parity.scale(column.size, shard, missing, count - 1))
+      field.product_associates(factor, scale, column[shard])
+      field.product_commutes(factor, scale)
+    }
+
+    prove scaled(column, missing, count) == eliminated(before, root)
+  }
 }

@@ -2,6 +2,8 @@
 import ./code { Checks, Shard, max_shards }
 import ./distance { nonzero_count }
 import ./field
+import ./matrix { Matrix }
+import ./parity { check_sum, is_among, scaled }
 import ./recurrences { applied, explains, generates, is_shifted_sum, item }
 
 // The shard's byte is put right by adding `difference`.
@@ -13,6 +15,36 @@ pub spec fn is_decodable(checks: Checks, errors: [u8], syndromes: [u8]) -> Bool 
     and explains(errors, syndromes)
     and 2 * nonzero_count(errors) <= checks.count()
     and every shard in 0..errors.size { errors[shard] == 0 or checks.sees(shard) }
+}
+
+// Whether a column is some sound one, with damage that's within the ordinary limit.
+pub spec fn is_light(checks: Checks, found: [u8]) -> Bool {
+  any original: List<u8> {
+    checks.code.is_lightly_damaged(original, found, checks.missing)
+  }
+}
+
+// Decodes one of a window's columns, which always succeeds if its damage is within the limit.
+pub inline fn corrections_in(
+  checks: Checks,
+  found: Matrix,
+  syndromes: Matrix,
+  column: Size,
+) -> List<Correction>? {
+  proved require checks.are_syndromes(syndromes, found) and column < found.width
+  claim if result is some(wrong) { 2 * wrong.size <= checks.count() }
+  claim if is_light(checks, found.down(column)) { result is not none }
+
+  sums = syndromes.column(column)
+  prove every original: List<u8> {
+    if checks.code.is_lightly_damaged(original, found.down(column), checks.missing) {
+      is_decodable(checks, errors_in(checks, original, found.down(column)), sums)
+    }
+  } by {
+    light_damage_is_decodable(checks, original, found.down(column), sums)
+  }
+
+  corrections(checks, sums)
 }
 
 // Returns the only corrections within the ordinary limit that account for a column's syndromes, or
@@ -141,4 +173,48 @@ proof fn locator_names_the_errors(checks: Checks, errors: [u8], syndromes: [u8],
   prove nonzero_count(errors) <= named
   prove named <= range_list(0, errors.size)
     .count(shard => recurrences.is_root(taps, locator.size, errors.size, shard))
+}
+
+spec fn errors_in(checks: Checks, original: [u8], found: [u8]) -> [u8] {
+  require original.size == found.size
+
+  count = checks.missing.size
+  distance.difference(scaled(found, checks.missing, count), scaled(original, checks.missing, count))
+}
+
+proof fn light_damage_is_decodable(checks: Checks, original: [u8], found: [u8], syndromes: [u8]) {
+  require checks.code.is_lightly_damaged(original, found, checks.missing)
+  require found.size == checks.weights.width, syndromes.size == checks.count()
+  require every check in 0..syndromes.size {
+    syndromes[check] == check_sum(scaled(found, checks.missing, checks.missing.size), check)
+  }
+
+  claim is_decodable(checks, errors_in(checks, original, found), syndromes)
+
+  missing = checks.missing
+  errors = errors_in(checks, original, found)
+  distance.scaling_is_sound(original, missing, missing.size, checks.code.parity_shards)
+  prove every check in 0..syndromes.size { check_sum(errors, check) == syndromes[check] } by {
+    distance.sums_add(
+      scaled(found, missing, missing.size),
+      scaled(original, missing, missing.size),
+      check,
+      found.size,
+    )
+    prove check_sum(scaled(original, missing, missing.size), check) == 0
+  }
+
+  prove every shard in 0..found.size {
+    errors[shard] == 0
+      or (checks.sees(shard) and found[shard] != original[shard] and not is_among(shard, missing))
+  } by {
+    if is_among(shard, missing) {
+      parity.missing_scale_is_zero(found.size, shard, missing, missing.size)
+    }
+
+    field.product_is_zero(0, found[shard])
+    field.product_is_zero(0, original[shard])
+  }
+
+  prove nonzero_count(errors) <= parity.changes(found, original, missing)
 }

@@ -103,6 +103,7 @@ spec fn describes(
   after: [u8],
 ) -> Bool {
   region.verdict.fits(code, missing, before, after)
+    and region.verdict.restores(code, missing, before, after)
     and (code.is_sound(after) or region.covers(:unresolved, offset))
     and every shard: Shard {
       shard >= min(before.size, after.size)
@@ -224,6 +225,10 @@ inline fn region_of(
 ) -> Region {
   proved require found.height == code.shard_count()
     and repair.is_labeled_truly(code, missing, found)
+  proved require every column in 0..found.width {
+    repair.verdict.restores(code, missing, found.down(column), repair.shards.down(column))
+  }
+
   proved require matrix.is_rising(repair.failing_columns)
     and every column in repair.failing_columns { column < found.width }
   proved require every column in 0..found.width {

@@ -28,6 +28,20 @@ pub spec fn Verdict.fits(self, code: Code, missing: [Shard], before: [u8], after
   }
 }
 
+// If a column's damage was within the ordinary limit, it's written as it was before the damage. The
+// exception is a less certain window, where the pooled answer wins.
+pub spec fn Verdict.restores(
+  self,
+  code: Code,
+  missing: [Shard],
+  before: [u8],
+  after: [u8],
+) -> Bool {
+  self is :less_certain or every original: List<u8> {
+    if code.is_lightly_damaged(original, before, missing) { after == original }
+  }
+}
+
 pub spec fn Repair.is_labeled_truly(self, code: Code, missing: [Shard], found: Matrix) -> Bool {
   @shards.has_shape_of(found) and every column in 0..found.width {
     @verdict.fits(code, missing, found.down(column), @shards.down(column))
@@ -41,6 +55,10 @@ spec fn shares_culprits(checks: Checks, found: Matrix, shards: Matrix) -> Bool {
   }
 }
 
+spec fn has_heavy_column(checks: Checks, found: Matrix) -> Bool {
+  any column in 0..found.width { not ordinary.is_light(checks, found.down(column)) }
+}
+
 // Returns none if nothing is missing and every column already checks.
 //
 // A burst may reach just a column or two into a window, which gives too few equations. So if the
@@ -48,6 +66,21 @@ spec fn shares_culprits(checks: Checks, found: Matrix, shards: Matrix) -> Bool {
 pub fn repair(checks: Checks, found: Matrix, with_margins: fn() -> Matrix) -> Repair? {
   // No damage is overlooked, and a sound window is left alone.
   claim (result is none) == (checks.missing.is_empty() and checks.code.fails_just(found, []))
+
+  // Damage within the ordinary limit is put right exactly, unless the window is less certain...
+  claim every column in 0..found.width {
+    before = found.down(column)
+    match result {
+      none => Verdict.repaired.restores(checks.code, checks.missing, before, before)
+      some(offered) =>
+        offered.verdict.restores(checks.code, checks.missing, before, offered.shards.down(column))
+    }
+  }
+
+  // ...and it's only less certain or doubtful if some column's damage is beyond that limit.
+  claim if result is some(offered) and offered.verdict is :less_certain | :doubtful {
+    has_heavy_column(checks, found)
+  }
 
   // A repair owns up to exactly the columns that still fail, and is doubtful if there are any.
   claim if result is some(offered) {
@@ -64,7 +97,24 @@ pub fn repair(checks: Checks, found: Matrix, with_margins: fn() -> Matrix) -> Re
   }
 
   syndromes = checks.syndromes(found)
-  if checks.missing.is_empty() and syndromes.is_zero() { return none }
+  if checks.missing.is_empty() and syndromes.is_zero() {
+    prove every column in 0..found.width {
+      every original: List<u8> {
+        if checks.code.is_lightly_damaged(original, found.down(column), checks.missing) {
+          found.down(column) == original
+        }
+      }
+    } by {
+      distance.sound_columns_are_far_apart(
+        found.down(column),
+        original,
+        checks.missing,
+        checks.code.parity_shards,
+      )
+    }
+
+    return none
+  }
 
   culprits = pooled.culprits(checks, syndromes)
     else pooled.culprits(checks, checks.syndromes(with_margins()))
@@ -77,6 +127,24 @@ pub fn repair(checks: Checks, found: Matrix, with_margins: fn() -> Matrix) -> Re
     proposal.verdict.fits(
       checks.code,
       checks.missing,
+      found.down(column),
+      proposal.shards.down(column),
+    )
+  }
+
+  prove every column in 0..found.width {
+    every original: List<u8> {
+      if checks.code.is_lightly_damaged(original, found.down(column), checks.missing) {
+        proposal.verdict is :less_certain or proposal.shards.down(column) == original
+      }
+    }
+  } by {
+    prove ordinary.is_light(checks, found.down(column))
+    labels_can_be_trusted(
+      proposal.verdict,
+      checks.code,
+      checks.missing,
+      original,
       found.down(column),
       proposal.shards.down(column),
     )
@@ -101,11 +169,13 @@ fn propose(
   syndromes: Matrix,
   pooled_answer: List<Shard>?,
 ) -> Repair {
-  proved require syndromes.width == found.width and found.height == checks.code.shard_count()
+  proved require checks.are_syndromes(syndromes, found)
   proved require if pooled_answer is some(culprits) { culprits.size < checks.count() }
   claim (result.verdict is :doubtful) == not result.failing_columns.is_empty()
+  claim fails_only_if_heavy(checks, found, result.failing_columns)
+  claim if result.verdict is :less_certain { has_heavy_column(checks, found) }
   claim match result.verdict {
-    :repaired | :doubtful => checks.count() > 0 and is_light(checks, found, result)
+    :repaired | :doubtful => checks.count() > 0 and stays_within_limit(checks, found, result)
     :less_certain => shares_culprits(checks, found, result.shards)
       and changes_at_most(checks, found, result.shards, checks.count() - 1)
     :unchecked => checks.count() == 0 and changes_at_most(checks, found, result.shards, 0)
@@ -119,7 +189,7 @@ fn propose(
       return rebuild(checks, found, culprits, :repaired)
     }
 
-    if has_column_beyond_limit(checks, syndromes) {
+    if has_column_beyond_limit(checks, found, syndromes) {
       return rebuild(checks, found, culprits, :less_certain)
     }
   }
@@ -134,16 +204,23 @@ spec fn changes_at_most(checks: Checks, found: Matrix, shards: Matrix, limit: In
 }
 
 // No column's changes are beyond the ordinary limit, and the failing columns have none.
-spec fn is_light(checks: Checks, found: Matrix, repair: Repair) -> Bool {
+spec fn stays_within_limit(checks: Checks, found: Matrix, repair: Repair) -> Bool {
   changes_at_most(checks, found, repair.shards, checks.count() / 2)
     and every column in repair.failing_columns {
       column < found.width and repair.shards.down(column) == found.down(column)
     }
 }
 
-fn has_column_beyond_limit(checks: Checks, syndromes: Matrix) -> Bool {
+spec fn fails_only_if_heavy(checks: Checks, found: Matrix, failing_columns: [Size]) -> Bool {
+  every column in failing_columns { not ordinary.is_light(checks, found.down(column)) }
+}
+
+fn has_column_beyond_limit(checks: Checks, found: Matrix, syndromes: Matrix) -> Bool {
+  proved require checks.are_syndromes(syndromes, found)
+  claim if result { has_heavy_column(checks, found) }
+
   damaged = syndromes.nonzero_columns()
-  damaged.any(column => ordinary.corrections(checks, syndromes.column(column)) is none)
+  damaged.any(column => ordinary.corrections_in(checks, found, syndromes, column) is none)
 }
 
 fn rebuild(checks: Checks, take shards: Matrix, culprits: [Shard], verdict: Verdict) -> Repair {
@@ -166,9 +243,10 @@ spec fn no_shards() -> [Shard] { [] }
 
 // Repairs each column that's within the ordinary limit, and leaves the others as they were found.
 fn repair_each_column(checks: Checks, found: Matrix, syndromes: Matrix) -> Repair {
-  proved require syndromes.width == found.width
+  proved require checks.are_syndromes(syndromes, found)
+  claim fails_only_if_heavy(checks, found, result.failing_columns)
   claim result.verdict == if result.failing_columns.is_empty() { :repaired } else { :doubtful }
-  claim is_light(checks, found, result)
+  claim stays_within_limit(checks, found, result)
 
   var shards = copy found, failing_columns = List<Size>()
   damaged = syndromes.nonzero_columns()
@@ -186,7 +264,9 @@ fn repair_each_column(checks: Checks, found: Matrix, syndromes: Matrix) -> Repai
       damaged[..index].has(c) and c < found.width and blamed[c].is_empty()
     }
 
-    if ordinary.corrections(checks, syndromes.column(column)) is some(corrections) {
+    invariant fails_only_if_heavy(checks, found, failing_columns)
+
+    if ordinary.corrections_in(checks, found, syndromes, column) is some(corrections) {
       correct(edit shards, column, corrections)
       spec blamed = blamed.with_item_at(column, corrections.map(wrong => wrong.shard))
     } else {
