@@ -65,8 +65,6 @@ pub fn Code.rebuild(self, edit shards: Matrix, unknown: [Shard]) {
   known = @shards_except(unknown)
   var row = List.filled(shards.width, u8(0))
   for target in unknown {
-    invariant matches_outside(shards, old shards, unknown) and row.size == shards.width
-
     // Dividing out the target's own root gives a check in which it's the only unknown.
     row.fill(0)
     for source in known {
@@ -87,9 +85,7 @@ fn Code.weight(self, shard: Shard, roots: [Shard]) -> u8 {
   claim roots.has(shard) or result == parity.scale(@shard_count(), shard, roots, roots.size)
 
   var product = u8(1)
-  for index, root in roots {
-    invariant roots.has(shard) or product == parity.scale(@shard_count(), shard, roots, index)
-
+  for root in roots {
     if root != shard {
       product = field.multiply(product, @point(shard) ^ @point(root))
     }
@@ -131,8 +127,6 @@ pub fn Code.checks(self, missing: [Shard]) -> Checks? {
   count = try Size.of(@parity_shards - missing.size)
   var weights = Matrix.zeros(count, @shard_count())
   for shard in 0..@shard_count() {
-    invariant weights.height == count and weights.width == @shard_count()
-    invariant every done in 0..shard { has_weights(weights, missing, done, count) }
     invariant every later in shard..weights.width { weights.is_zero_in(later) }
 
     if missing.has(shard) {
@@ -147,9 +141,7 @@ pub fn Code.checks(self, missing: [Shard]) -> Checks? {
     var weight = @weight(shard, missing)
     proof field.product_by_one(weight)
     for check in 0..count {
-      invariant weights.height == count and weights.width == @shard_count()
       invariant every done in 0..shard { has_weights(weights, missing, done, count) }
-      invariant every later in shard + 1..weights.width { weights.is_zero_in(later) }
       invariant has_weights(weights, missing, shard, check)
       invariant weight == true_weight(weights.width, missing, shard, check)
 
@@ -245,12 +237,10 @@ pub fn Checks.locate(self, locator: [u8]) -> List<Shard>? {
       values[shard] == field.dot(locator, @weights.down(shard), power)
     }
 
-    proof matrix.row_holds(@weights, power)
     field.add_scaled(edit values[..@weights.width], @weights.row(power), coefficient)
   }
 
   var shards = List<Shard>()
-  proof matrix.row_holds(@weights, 0)
   for shard, weight in @weights.row(0) {
     invariant shards.size == range_list(0, shard).count(done => @names(locator, done))
 

@@ -121,27 +121,12 @@ pub fn Region.of_repair(start: Size, missing: [Shard], found: Matrix, repair: Re
   end = start + found.width
   var entries = List<Entry>()
   for shard in 0..found.height {
-    invariant every entry in entries { start <= entry.start <= entry.end <= end }
     invariant every fault: Fault {
       count_in(entries, fault)
         == if is_before(fault, shard) { true_count(fault, missing, found, repair) } else { 0 }
     }
 
-    invariant every done in 0..shard {
-      every column in 0..found.width {
-        covers_byte(
-          entries,
-          Shard(done),
-          missing,
-          start + column,
-          found.at(done, column),
-          repair.shards.at(done, column),
-        )
-      }
-    }
-
     proof matrix.row_holds(found, shard)
-    proof matrix.row_holds(repair.shards, shard)
     if missing.has(Shard(shard)) {
       entries.push(Entry { fault: :missing(shard), start, end, count: found.width })
     } else if found.row(shard) != repair.shards.row(shard) {
@@ -177,25 +162,9 @@ simd fn changes_to(shard: Shard, start: Size, before: [u8], after: [u8]) -> Entr
   }
 
   var first = 0, last = before.size - 1, count = 0
-  while before[first] == after[first] {
-    invariant every i in 0..first { i < before.size and before[i] == after[i] }
-
-    first += 1
-  }
-
-  while before[last] == after[last] {
-    invariant first <= last < before.size
-      and every i in last + 1..before.size { before[i] == after[i] }
-
-    last -= 1
-  }
-
-  for i, byte in before {
-    invariant count == range_list(0, i).count(k => before.get(k) != after.get(k))
-
-    count += Int(byte != after[i])
-  }
-
+  while before[first] == after[first] { first += 1 }
+  while before[last] == after[last] { last -= 1 }
+  for i, byte in before { count += Int(byte != after[i]) }
   Entry { fault: :wrong(shard), start: start + first, end: start + last + 1, count }
 }
 

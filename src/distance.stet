@@ -73,7 +73,6 @@ pub proof fn sums_shift(a: [u8], factor: u8, b: [u8], mixed: [u8], check: Int, c
     field.product_associates(weight, x, a[last])
     field.factors_swap(weight, factor, b[last])
     field.product_distributes(factor, partial_sum(b, check, last), product(weight, b[last]))
-    prove power(x, check + 1) == product(weight, x)
     prove product(weight, mixed[last])
       == product(power(x, check + 1), a[last]) ^ product(factor, product(weight, b[last]))
     prove partial_sum(mixed, check, count)
@@ -81,12 +80,6 @@ pub proof fn sums_shift(a: [u8], factor: u8, b: [u8], mixed: [u8], check: Int, c
     prove partial_sum(a, check + 1, count)
       == partial_sum(a, check + 1, last) ^ product(power(x, check + 1), a[last])
     prove partial_sum(b, check, count) == partial_sum(b, check, last) ^ product(weight, b[last])
-    field.sums_regroup(
-      partial_sum(a, check + 1, last),
-      product(factor, partial_sum(b, check, last)),
-      product(power(x, check + 1), a[last]),
-      product(factor, product(weight, b[last])),
-    )
   }
 }
 
@@ -105,7 +98,6 @@ pub proof fn elimination_is_sound(column: [u8], root: u8, checks: Int) {
   field.product_is_zero(root, 0)
   prove every check in 0..checks - 1 { check_sum(rest, check) == 0 } by {
     sums_shift(column, root, column, rest, check, column.size)
-    prove check_sum(column, check) == 0 and check_sum(column, check + 1) == 0
   }
 }
 
@@ -143,17 +135,14 @@ pub proof fn sparse_is_zero(column: [u8], checks: Int) {
       field.product_is_zero(point(size, shard) ^ point(size, first), column[shard])
     }
 
-    count_differs_at(
-      range_list(0, size),
-      first,
-      shard => (column.get(shard) else 0) != 0,
-      shard => (rest.get(shard) else 0) != 0,
-    )
+    // The smaller case has one check fewer, and one nonzero byte fewer.
     prove nonzero_count(rest) == nonzero_count(column) - 1
     elimination_is_sound(column, point(size, first), checks)
     sparse_is_zero(rest, checks - 1)
     sum_of_one(column, first, 0, size)
     field.product_by_one(column[first])
+
+    // This contradicts the column's being sound.
     prove check_sum(column, 0) != 0
   }
 }
@@ -178,10 +167,7 @@ pub proof fn sound_columns_are_far_apart(a: [u8], b: [u8], missing: [Shard], par
     shard => a.get(shard) != b.get(shard) and not is_among(shard, missing),
     shard => is_among(shard, missing),
   )
-  if nonzero_count(errors) <= parity_shards {
-    sparse_is_zero(errors, parity_shards)
-    prove every shard in 0..a.size { a[shard] == b[shard] } by { prove errors[shard] == 0 }
-  }
+  if nonzero_count(errors) <= parity_shards { sparse_is_zero(errors, parity_shards) }
 }
 
 // At most one sound column is within the ordinary limit of what was found.
@@ -239,7 +225,5 @@ pub proof fn scaling_is_sound(column: [u8], missing: [Shard], count: Int, checks
       field.product_associates(factor, scale, column[shard])
       field.product_commutes(factor, scale)
     }
-
-    prove scaled(column, missing, count) == eliminated(before, root)
   }
 }

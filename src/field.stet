@@ -107,16 +107,6 @@ fn double(a: u8) -> u8 {
 fn product_tables() -> Products {
   var by_byte = [[u8(0); 256]; 256], by_high_nibble = [[u8(0); 16]; 256]
   for a in 0..256 {
-    invariant every done in 0..a {
-      every b: u8 { by_byte[done][b] == product(u8(done), b) }
-    }
-
-    invariant every done in 0..a {
-      every nibble in 0..16 {
-        by_high_nibble[done][nibble] == product(u8(done), u8(nibble * 16))
-      }
-    }
-
     row = multiples_of(u8(a))
     var high = [u8(0); 16]
     for nibble in 0..16 { high[nibble] = row[nibble * 16] }
@@ -131,10 +121,7 @@ fn multiples_of(a: u8) -> [u8; 256] {
   claim every b: u8 { result[b] == product(a, b) }
 
   var row = [u8(0); 256]
-  proof product_is_zero(a, 0)
   for b in 1..256 {
-    invariant every done in 0..b { row[done] == product(a, u8(done)) }
-
     proof product_by_halving(a, u8(b))
     row[b] = double(row[b / 2]) ^ if b % 2 == 1 { a } else { 0 }
   }
@@ -153,6 +140,8 @@ fn inverse_table() -> [u8; 256] {
   for exponent, element in powers { values[element] = power_of_two(nonzero_count - exponent) }
   values
 }
+
+// The rest is the field's laws and the facts about its tables, for proofs.
 
 proof fn product_by_halving(a: u8, b: u8) {
   claim product(a, b) == double(product(a, b / 2)) ^ if b % 2 == 1 { a } else { 0 } by bits
@@ -196,7 +185,6 @@ pub proof fn factors_swap(a: u8, b: u8, c: u8) {
   claim product(a, product(b, c)) == product(b, product(a, c))
 
   product_associates(a, b, c)
-  product_associates(b, a, c)
   product_commutes(a, b)
 }
 
@@ -209,7 +197,6 @@ pub proof fn powers_differ(a: Int, b: Int) {
   claim power(2, a) != power(2, b)
 
   powers_are_right(a)
-  powers_are_right(b)
   table_has_no_repeat(a, b)
 }
 

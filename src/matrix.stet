@@ -67,9 +67,7 @@ pub inline fn Matrix.set(edit self, row: Size, column: Size, value: u8) {
     }
   }
 
-  spec before = self
   @row(row)[column] = value
-  proof other_rows_stay(before, self, row)
 }
 
 pub inline fn Matrix.set_row(edit self, row: Size, bytes: [u8]) {
@@ -80,9 +78,7 @@ pub inline fn Matrix.set_row(edit self, row: Size, bytes: [u8]) {
     }
   }
 
-  spec before = self
   @row(row).copy_from(bytes)
-  proof other_rows_stay(before, self, row)
 }
 
 // Returns a copy of the columns from `start` up to `end`.
@@ -101,16 +97,10 @@ pub fn Matrix.columns(self, start: Size, end: Size) -> Matrix {
       }
     }
 
-    proof row_holds(self, index)
     cells.extend(@row(index)[start..end])
   }
 
-  part = Matrix { height: @height, width: end - start, cells }
-  prove every column in 0..part.width {
-    every row in 0..@height { part.at(row, column) == @at(row, start + column) }
-  }
-
-  part
+  Matrix { height: @height, width: end - start, cells }
 }
 
 pub fn Matrix.set_columns(edit self, start: Size, columns: Matrix) {
@@ -126,7 +116,6 @@ pub fn Matrix.set_columns(edit self, start: Size, columns: Matrix) {
   }
 
   for index in 0..@height {
-    invariant @has_shape_of(old self)
     invariant every row in 0..@height {
       every column in 0..@width {
         @at(row, column)
@@ -138,10 +127,7 @@ pub fn Matrix.set_columns(edit self, start: Size, columns: Matrix) {
       }
     }
 
-    spec before = self
-    proof row_holds(columns, index)
     @row(index)[start..start + columns.width].copy_from(columns.row(index))
-    proof other_rows_stay(before, self, index)
   }
 }
 
@@ -164,7 +150,6 @@ pub fn Matrix.nonzero_columns(self) -> List<Size> {
 
   var merged = List.filled(@width, u8(0))
   for index in 0..@height {
-    invariant merged.size == @width
     invariant every column in 0..@width {
       (merged[column] == 0) == every row in 0..index { @at(row, column) == 0 }
     }
@@ -194,20 +179,8 @@ pub fn Matrix.times(self, other: Matrix) -> Matrix {
 
   var product = Matrix.zeros(@height, other.width)
   for index in 0..@height {
-    invariant product.height == @height and product.width == other.width
-    invariant every row in 0..@height {
-      every column in 0..other.width {
-        product.at(row, column)
-          == if row < index { field.dot(@across(row), other.down(column), @width) } else { 0 }
-      }
-    }
-
-    spec before = product
     proof row_holds(self, index)
-    proof row_holds(before, index)
     other.add_rows_to(edit product.row(index), @row(index))
-    proof other_rows_stay(before, product, index)
-    proof row_holds(product, index)
   }
 
   product
@@ -222,7 +195,6 @@ inline fn Matrix.add_rows_to(self, edit sums: [u8], factors: [u8]) {
   for index, factor in factors {
     invariant every column in 0..@width { sums[column] == field.dot(factors, @down(column), index) }
 
-    proof row_holds(self, index)
     field.add_scaled(edit sums, @row(index), factor)
   }
 }
@@ -276,18 +248,4 @@ simd fn first_nonzero(bytes: [u8]) -> Size {
 pub proof fn row_holds(matrix: Matrix, index: Size) {
   require index < matrix.height
   claim matrix.row(index) == matrix.across(index)
-}
-
-// Writing to one row's cells leaves the other rows alone.
-proof fn other_rows_stay(before: Matrix, after: Matrix, index: Int) {
-  require after.has_shape_of(before)
-  require every i in 0..before.cells.size {
-    index * before.width <= i < (index + 1) * before.width or after.cells[i] == before.cells[i]
-  }
-
-  claim every row in 0..before.height {
-    every column in 0..before.width {
-      row == index or after.at(row, column) == before.at(row, column)
-    }
-  }
 }

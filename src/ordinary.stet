@@ -166,13 +166,10 @@ proof fn locator_names_the_errors(checks: Checks, errors: [u8], syndromes: [u8],
   require locator.size - 1 <= nonzero_count(errors)
   claim range_list(0, errors.size).count(shard => checks.names(locator, shard)) == locator.size - 1
 
+  // Every error is a root, and the locator's degree leaves room for no others.
   taps = locator.reversed()
   recurrences.long_run_finds_errors(errors, taps, locator.size - 1, syndromes, syndromes.size)
   recurrences.roots_are_few(taps, locator.size, errors.size)
-  named = range_list(0, errors.size).count(shard => checks.names(locator, shard))
-  prove nonzero_count(errors) <= named
-  prove named <= range_list(0, errors.size)
-    .count(shard => recurrences.is_root(taps, locator.size, errors.size, shard))
 }
 
 spec fn errors_in(checks: Checks, original: [u8], found: [u8]) -> [u8] {
@@ -201,7 +198,6 @@ proof fn light_damage_is_decodable(checks: Checks, original: [u8], found: [u8], 
       check,
       found.size,
     )
-    prove check_sum(scaled(original, missing, missing.size), check) == 0
   }
 
   prove every shard in 0..found.size {

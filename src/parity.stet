@@ -112,7 +112,6 @@ pub proof fn next_weight(x: u8, check: Int, factor: u8) {
   claim product(power(x, check + 1), factor) == product(product(power(x, check), factor), x)
 
   field.product_associates(power(x, check), x, factor)
-  field.product_associates(power(x, check), factor, x)
   field.product_commutes(x, factor)
 }
 

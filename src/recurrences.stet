@@ -98,8 +98,6 @@ pub proof fn applied_is_linear(
         own_term,
         product(factor, product(tap, syndrome)),
       )
-      prove applied(other, min(count - shift, other_count), syndromes, at - shift)
-        == added ^ product(tap, syndrome)
       prove product(item(sum, last), syndrome) == own_term ^ product(factor, product(tap, syndrome))
     } else {
       field.sums_regroup(own, product(factor, added), own_term, 0)
@@ -189,9 +187,10 @@ pub proof fn long_run_finds_errors(
 
   size = errors.size
   rest = filtered(errors, taps, length + 1)
+
+  // Each step for which the recurrence holds is a check that the filtered errors pass.
   prove every check in 0..end - length { check_sum(rest, check) == 0 } by {
     filtering_applies_taps(errors, taps, length + 1, syndromes, check)
-    prove applied(taps, length + 1, syndromes, check + length) == 0
   }
 
   prove every shard in 0..size {
@@ -201,7 +200,6 @@ pub proof fn long_run_finds_errors(
     field.product_is_zero(value_at(taps, length + 1, point(size, shard)), errors[shard])
   }
 
-  prove nonzero_count(rest) <= nonzero_count(errors)
   distance.sparse_is_zero(rest, end - length)
   if end < syndromes.size {
     distance.sum_of_one(rest, -1, end - length, size)
@@ -247,7 +245,6 @@ pub proof fn failure_cancels(
       step,
     )
     zero_taps_add_nothing(taps, length, longer + 1, syndromes, step)
-    prove step == at or applied(earlier, earlier_length + 1, syndromes, step - shift) == 0
     prove step == at or applied(taps, length + 1, syndromes, step) == 0
   }
 }
@@ -274,12 +271,10 @@ proof fn division_is_exact(taps: [u8], divided: [u8], count: Int, root: u8, x: u
     field.product_is_zero(x, 0)
     field.product_is_zero(root, 0)
     field.product_is_zero(x ^ root, 0)
-    prove value_at(taps, 1, x) == item(taps, 0) and value_at(taps, 1, root) == item(taps, 0)
   } else {
     division_is_exact(taps, divided, count - 1, root, x)
     (so_far, remainder) = (value_at(divided, count - 2, x), value_at(taps, count - 1, root))
     division_step(x, root, so_far, remainder, item(taps, count - 1))
-    prove value_at(divided, count - 1, x) == product(x, so_far) ^ remainder
   }
 }
 
@@ -288,15 +283,8 @@ proof fn division_step(x: u8, root: u8, so_far: u8, remainder: u8, tap: u8) {
     == product(x ^ root, product(x, so_far) ^ remainder) ^ (product(root, remainder) ^ tap)
 
   field.product_distributes(x, product(x ^ root, so_far), remainder)
-  field.product_distributes(x ^ root, product(x, so_far), remainder)
   field.factors_swap(x, x ^ root, so_far)
   field.sum_times(x, root, remainder)
-  field.sums_regroup(
-    product(x, product(x ^ root, so_far)) ^ product(x, remainder),
-    product(root, remainder),
-    tap,
-    product(root, remainder),
-  )
 }
 
 // A polynomial has no more roots than its degree.
@@ -305,7 +293,7 @@ pub proof fn roots_are_few(taps: [u8], count: Int, shard_count: Int) {
   claim range_list(0, shard_count).count(shard => is_root(taps, count, shard_count, shard)) < count
   decreases count
 
-  prove every x: u8 { value_at(taps, 1, x) == 1 } by { field.product_is_zero(x, 0) }
+  prove every x: u8 { value_at(taps, 1, x) == 1 }
 
   if range_list(0, shard_count).find_where(shard => is_root(taps, count, shard_count, shard))
       is some(first) {
@@ -329,7 +317,6 @@ pub proof fn roots_are_few(taps: [u8], count: Int, shard_count: Int) {
       shard => shard == first,
       shard => is_root(divided, count - 1, shard_count, shard),
     )
-    prove range_list(0, shard_count).count(shard => shard == first) <= 1
   }
 }
 
@@ -352,11 +339,6 @@ pub proof fn dot_is_value(locator: [u8], weights: [u8], x: u8, scale: u8, done: 
     field.product_commutes(x, higher)
     field.product_associates(higher, x, weights[last])
     field.product_commutes(x, weights[last])
-    prove value_at(locator.reversed(), locator.size - last, x) == product(x, higher) ^ locator[last]
-    prove field.dot(locator, weights, done)
-      == field.dot(locator, weights, last) ^ product(locator[last], weights[last])
-    prove product(product(x, higher), weights[last])
-      == product(higher, product(power(x, done), scale))
     field.sums_regroup(
       product(product(x, higher), weights[last]),
       product(locator[last], weights[last]),

@@ -65,13 +65,6 @@ fn next_stripe(source: Source, window_columns: WindowColumns, edit offset: Size)
   var missing = List<Shard>(), readable_end = shard_bytes
   for shard, size in source.sizes {
     invariant start < readable_end <= shard_bytes and every listed in missing { listed < shard }
-    invariant every done in 0..shard {
-      if is_among(done, missing) {
-        source.sizes[done] <= start
-      } else {
-        source.sizes[done] >= readable_end
-      }
-    }
 
     if size <= start { missing.push(shard) } else { readable_end = min(readable_end, size) }
   }
@@ -189,7 +182,6 @@ fn repair_windows(
   var repaired = original.columns(stripe_start, stripe_end), regions = List<Region>()
   var next = stripe_start
   while next < stripe_end {
-    invariant stripe_start <= next <= stripe_end
     invariant stripe.is_mapped(code, original, read_start, repaired, regions, next - stripe_start)
     invariant every column in next - stripe_start..repaired.width {
       repaired.down(column) == original.down(stripe_start + column)
@@ -198,10 +190,6 @@ fn repair_windows(
     (start, end) = (next, min(next + window_columns, stripe_end))
     next = end
     found = original.columns(start, end)
-    prove every column in start - stripe_start..end - stripe_start {
-      found.down(column - (start - stripe_start)) == original.down(stripe_start + column)
-    }
-
     repair = if checks is some(remaining) {
       (wider_start, wider_end) = (max(start - margin, 0), min(end + margin, original.width))
       window.repair(remaining, found, () => original.columns(wider_start, wider_end)) else continue

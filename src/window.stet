@@ -139,7 +139,6 @@ pub fn repair(checks: Checks, found: Matrix, with_margins: fn() -> Matrix) -> Re
       }
     }
   } by {
-    prove ordinary.is_light(checks, found.down(column))
     labels_can_be_trusted(
       proposal.verdict,
       checks.code,
@@ -250,9 +249,10 @@ fn repair_each_column(checks: Checks, found: Matrix, syndromes: Matrix) -> Repai
 
   var shards = copy found, failing_columns = List<Size>()
   damaged = syndromes.nonzero_columns()
+
+  // For the proof, the shards that have been changed in each column.
   spec var blamed = range_list(0, found.width).map(_ => no_shards())
   for index, column in damaged {
-    invariant shards.has_shape_of(found) and blamed.size == found.width
     invariant every c in 0..found.width {
       2 * blamed[c].size <= checks.count() and every shard in 0..found.height {
         shards.at(shard, c) == found.at(shard, c) or is_among(shard, blamed[c])
@@ -263,8 +263,6 @@ fn repair_each_column(checks: Checks, found: Matrix, syndromes: Matrix) -> Repai
     invariant every c in failing_columns {
       damaged[..index].has(c) and c < found.width and blamed[c].is_empty()
     }
-
-    invariant fails_only_if_heavy(checks, found, failing_columns)
 
     if ordinary.corrections_in(checks, found, syndromes, column) is some(corrections) {
       correct(edit shards, column, corrections)
@@ -290,8 +288,6 @@ fn repair_each_column(checks: Checks, found: Matrix, syndromes: Matrix) -> Repai
   prove every column in failing_columns {
     every shard in 0..found.height { shards.at(shard, column) == found.at(shard, column) }
   }
-
-  prove every column in failing_columns { shards.down(column) == found.down(column) }
 
   verdict: Verdict = if failing_columns.is_empty() { :repaired } else { :doubtful }
   Repair { verdict, shards, failing_columns }
@@ -323,16 +319,7 @@ fn restore(edit shards: Matrix, found: Matrix, missing: [Shard], columns: [Size]
     }
   }
 
-  for index, shard in missing {
-    invariant matches_outside(shards, old shards, missing)
-    invariant every done in missing[..index] {
-      every column in columns {
-        done < found.height
-          and column < found.width
-          and shards.at(done, column) == found.at(done, column)
-      }
-    }
-
+  for shard in missing {
     for column in columns { shards.set(shard, column, found.row(shard)[column]) }
   }
 }
