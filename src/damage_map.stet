@@ -23,6 +23,13 @@ table status_of(fault: Fault, verdict: Verdict) -> Str {
   _           | :lost         => "unrepaired"
 }
 
+// No line says "repaired" of anything but a repair within the ordinary limit.
+claim every fault: Fault {
+  every verdict: Verdict {
+    if status_of(fault, verdict) == "repaired" { verdict is :repaired and fault is not :unresolved }
+  }
+}
+
 // The fault is at `count` of the offsets from `start` up to `end`, including the first and last.
 data Entry { fault: Fault, start: Size, end: Size, count: Size }
 

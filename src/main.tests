@@ -249,6 +249,31 @@ test "whatever fails, the originals stay, and a copy that has a manifest is whol
   })
 }
 
+// Each short shard starts a new stripe, and the cores share the copy's files.
+test "that holds for several stripes too, in whatever order they finish" with scenarios {
+  with_archive(40, () => {
+    age("sound data-001 --out aged")
+    write_file("aged/data-002", shard("sound", "data-002")[..10])
+    write_file("aged/parity-003", shard("sound", "parity-003")[..25])
+    before = shards("aged")
+    outcome = simulate(() => run_command("repair aged --out fixed"))
+    power_loss()
+
+    expect shards("aged") == before
+    if outcome.exit_code == 0 or read_file_bytes("fixed/archive.json") is not none {
+      expect shards("fixed") == shards("sound")
+      expect map_lines() == [
+        "data-001 0 10 10 wrong repaired",
+        "data-001 10 25 15 wrong repaired",
+        "data-002 10 25 15 missing repaired",
+        "data-001 25 40 15 wrong repaired",
+        "data-002 25 40 15 missing repaired",
+        "parity-003 25 40 15 missing repaired",
+      ]
+    }
+  })
+}
+
 test "of two repairs into one folder, only one goes ahead" with scenarios {
   with_archive(10, () => {
     age("sound data-001 --out aged")
