@@ -53,6 +53,16 @@ test "columns that repeat the same damage leave many solutions, and none is chos
   expect culprits_in(checks, shards) is none
 }
 
+// With 255 shards, a guess at the one free unknown would often name real shards.
+test "one equation too few gives no answer, and one more column gives the right one" {
+  var rng = random.new(each(0..40))
+  checks = checks_of(Code { data_shards: 252, parity_shards: 3 })
+  bad = shuffled_shards(checks.code, edit rng)[..2].sorted()
+  shards = spoiled(Matrix.zeros(255, 2), bad, edit rng)
+  expect culprits_in(checks, shards.columns(0, 1)) is none
+  expect culprits_in(checks, shards) == bad
+}
+
 test "the shortest equations that can be solved may still have many solutions" {
   var syndromes = Matrix.zeros(6, 1)
   syndromes.row(3)[0] = 1
