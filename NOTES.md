@@ -10,7 +10,7 @@ more than the number of parity shards.
 - **Which wins when one column's own answer disagrees with the pooled one?** Heavy damage makes a few
   columns look like light damage to other discs, and the bytes can't tell the two apart. If every
   column of a window looks within the limit, the ordinary answer wins. Otherwise the pooled one
-  does, for the whole window, which is labeled less certain.
+  does, for the whole window, which is labeled less certain. That's the one exception to rule 2.
 - **What if pooling fails in a window that also has light damage?** Light damage must always be
   repaired, so each column that looks within the limit is. Some may only look so, and all of those
   changes are labeled doubtful. That's the one place where rule 2 is put above rule 3.
