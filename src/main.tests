@@ -233,6 +233,29 @@ test "a manifest that's invalid, or that no shard agrees with, is refused" with 
   })
 }
 
+test "a disc from a smaller archive doesn't get the other shards cut short" with scenarios {
+  with_archive(100, () => {
+    write_file("note", "eight by")
+    expect run_command("encode note --out other --data 4 --parity 4") == CommandResult {}
+    for name in ["archive.json", "data-000"] { write_file("sound/{name}", shard("other", name)) }
+    expect run_command("repair sound --out fixed")
+      == trouble("more shards have 100 bytes than the 2 that archive.json implies")
+  })
+}
+
+test "missing shards don't vouch for a manifest that says the archive is empty" with scenarios {
+  missing_count = each(1, 4, 7)
+  with_archive(100, () => {
+    write_file(
+      "sound/archive.json",
+      `{"code":{"data_shards":4,"parity_shards":4},"content_bytes":0}`,
+    )
+    for name in names[..missing_count] { remove_file("sound/{name}") }
+    expect run_command("repair sound --out fixed")
+      == trouble("more shards have 100 bytes than the 0 that archive.json implies")
+  })
+}
+
 test "whatever fails, the originals stay, and a copy that has a manifest is whole" with scenarios {
   with_archive(40, () => {
     age("sound data-001 --out aged")
