@@ -39,6 +39,12 @@ pub type Source {
   shards: List<io.File?>,
 }
   claim @shards.size == @manifest.code.shard_count() and @sizes.size == @shards.size
+  // A copy is never cut to a size that fewer shards have than some longer one.
+  claim every size in @sizes {
+    size <= @manifest.shard_bytes()
+      or @sizes.count(other => other == size)
+        <= @sizes.count(other => other == @manifest.shard_bytes() and other > 0)
+  }
 
 pub fn Source.open(folder: Path) -> Source {
   manifest = json.decode<Manifest>(io.read("{folder}/{manifest_name}")) catch json.Error(problem) {
