@@ -35,5 +35,6 @@ more than the number of parity shards.
   there. Bytes past a shard's proper size are left out of the copy, and mapped as surplus.
 - A shard that's there but can't be read stops the run, as does a link that leads out of the
   archive's folder. Without that file, the shard is rebuilt as a missing one.
-- An archive is refused if no shard has the size that archive.json implies.
+- An archive is refused if no shard has the size that archive.json implies, or if more shards share
+  one longer size. Missing and empty shards don't count against that longer size.
 - The repaired copy has every shard, even the sound ones. It can't be inside the archive.

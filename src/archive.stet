@@ -58,9 +58,18 @@ pub fn Source.open(folder: Path) -> Source {
     shards.push(file)
   }
 
-  // The manifest has no parity, so this is all that vouches for it.
-  if not sizes.has(manifest.shard_bytes()) {
-    fail error.other("no shard has the {manifest.shard_bytes()} bytes that archive.json implies")
+  // The manifest has no parity, so the shards' sizes are all that vouches for it. An empty shard
+  // has no say against the others, since it may just be missing.
+  implied = manifest.shard_bytes()
+  if not sizes.has(implied) {
+    fail error.other("no shard has the {implied} bytes that archive.json implies")
+  }
+
+  agreeing = sizes.count(size => size == implied and size > 0)
+  for size in sizes {
+    if size > implied and sizes.count(other => other == size) > agreeing {
+      fail error.other("more shards have {size} bytes than the {implied} that archive.json implies")
+    }
   }
 
   Source { manifest, sizes, shards }

@@ -243,6 +243,19 @@ test "a disc from a smaller archive doesn't get the other shards cut short" with
   })
 }
 
+test "surplus is left out if no longer size is more common than the right one" with scenarios {
+  surplus_sizes: List<Size> = each([1, 1, 1, 1], [1, 2, 3, 4, 5, 6, 7])
+  with_archive(10, () => {
+    before = shards("sound")
+    for index, size in surplus_sizes {
+      write_file("sound/{names[index]}", before[index] + List.filled(size, u8(9)))
+    }
+
+    expect run_command("repair sound --out fixed").exit_code == 0
+    expect shards("fixed") == before
+  })
+}
+
 test "missing shards don't vouch for a manifest that says the archive is empty" with scenarios {
   missing_count = each(1, 4, 7)
   with_archive(100, () => {
@@ -353,8 +366,13 @@ fn expect_as_modeled(archive: Archive, window: Int) {
     }
 
     exit_code = run_command("repair aged --out fixed --window {window}").exit_code
-    copies = shard_names.map(name => shard("fixed", name))
-    expect Outcome { exit_code, shards: copies, map_lines: map_lines() } == archive.repair(window)
+    if archive.is_refused() {
+      expect exit_code == 2 and read_file("fixed/damage-map.tsv") is none
+    } else {
+      copies = shard_names.map(name => shard("fixed", name))
+      expect Outcome { exit_code, shards: copies, map_lines: map_lines() } == archive.repair(window)
+    }
+
     expect shard_names.map(name => read_file_bytes("aged/{name}") else []) == archive.files
   })
 }
@@ -378,7 +396,7 @@ test "they're the model's for every status, and for pooling with neighbors" with
   for _ in 0..300 {
     (archive, window) = (any_archive(0, edit rng), any_window(edit rng))
     expect_as_modeled(archive, window)
-    windows += archive.windows(window)
+    if not archive.is_refused() { windows += archive.windows(window) }
   }
 
   for status in ["repaired", "less-certain", "unchecked", "doubtful", "unrepaired"] {

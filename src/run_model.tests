@@ -92,6 +92,12 @@ fn Archive.findings_in(self, window: Window) -> List<Finding> {
   findings.filter(finding => not finding.offsets.is_empty())
 }
 
+pub fn Archive.is_refused(self) -> Bool {
+  var tally = Map<Int, Int>()
+  for file in @files { tally.increment(file.size) }
+  tally.any((size, count) => size > @shard_bytes and count > tally[@shard_bytes])
+}
+
 pub fn Archive.repair(self, width: Int) -> Outcome {
   windows = @windows(width)
 
