@@ -29,8 +29,8 @@ more than the number of parity shards.
   4 and so on, and data-000 has each column's highest term, as in a QR code.
 - "One solution" means one with the fewest culprits. Adding an innocent shard to those would always
   give another. If the equations leave several, no repair is offered.
-- If a window's equations have no answer, they're pooled again with columns from each side of it,
-  twice as many as there are parity shards.
+- Beyond the ordinary limit, a window's equations are pooled with columns from each side of it,
+  twice as many as there are parity shards. If those have no answer, the window is pooled alone.
 - A shard with no file is missing, and a short one is missing from where it ends. A new window starts
   there. Bytes past a shard's proper size are left out of the copy, and mapped as surplus.
 - A shard that's there but can't be read stops the run, as does a link that leads out of the

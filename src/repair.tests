@@ -46,3 +46,13 @@ test "a long burst is put back exactly, wherever the windows' edges fall" (seed:
     }
   }
 }
+
+test "bursts that meet at a window's edge each keep their own culprits" {
+  var rng = random.new(2)
+  code = Code { data_shards: 10, parity_shards: 6 }
+  sound = sound_shards(code, 40, edit rng)
+  var found = copy sound
+  for column in 0..20 { spoil_column(edit found, [0, 1, 2, 3, 4], column, edit rng) }
+  for column in 20..40 { spoil_column(edit found, [8, 9, 10, 11], column, edit rng) }
+  expect repaired_in_windows(code, found, 20) == sound
+}

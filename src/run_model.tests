@@ -62,7 +62,7 @@ fn Archive.decode(self, start: Int, end: Int, next_cut: Int) -> Window {
 
   own_answer = pooled_answer(found, @parity, missing)
   wider = @columns(max(start - 2 * @parity, 0), min(end + 2 * @parity, next_cut))
-  answer = own_answer else pooled_answer(wider, @parity, missing)
+  answer = pooled_answer(wider, @parity, missing) else own_answer
   culprits = answer else return Window { ..window, status: "doubtful" }
   columns = found.map(column => mended(culprits + missing, column, @parity))
   Window { start, missing, status: "less-certain", columns, used_margins: own_answer is none }

@@ -59,10 +59,8 @@ spec fn has_heavy_column(checks: Checks, found: Matrix) -> Bool {
   any column in 0..found.width { not ordinary.is_light(checks, found.down(column)) }
 }
 
-// Returns none if nothing is missing and every column already checks.
-//
-// A burst may reach just a column or two into a window, which gives too few equations. So if the
-// window's own have no answer, `with_margins` is asked for it again with its neighboring columns.
+// Returns none if nothing is missing and every column already checks. `with_margins` gives the
+// window again, with its neighboring columns.
 pub fn repair(checks: Checks, found: Matrix, with_margins: fn() -> Matrix) -> Repair? {
   // No damage is overlooked, and a sound window is left alone.
   claim (result is none) == (checks.missing.is_empty() and checks.code.fails_just(found, []))
@@ -116,9 +114,7 @@ pub fn repair(checks: Checks, found: Matrix, with_margins: fn() -> Matrix) -> Re
     return none
   }
 
-  culprits = pooled.culprits(checks, syndromes)
-    else pooled.culprits(checks, checks.syndromes(with_margins()))
-  proposal = propose(checks, found, syndromes, culprits)
+  proposal = propose(checks, found, syndromes, find_culprits(checks, syndromes, with_margins))
   if checks.code.failing_columns(proposal.shards) != proposal.failing_columns {
     panic("a repair doesn't pass the parity checks that it was solved from")
   }
@@ -160,6 +156,17 @@ pub fn give_up(found: Matrix) -> Repair {
 
   failing_columns = List.filled_by(found.width, column => Size(column))
   Repair { verdict: :lost, shards: found, failing_columns }
+}
+
+// A burst may reach just a column or two into a window, and so few equations can have no answer, or
+// a wrong one by chance. So beyond the ordinary limit, the answer with the margins comes first. The
+// window's own stands if they have none, as when they hold some other burst.
+fn find_culprits(checks: Checks, syndromes: Matrix, with_margins: fn() -> Matrix) -> List<Shard>? {
+  claim if result is some(culprits) { culprits.size < checks.count() }
+
+  own = pooled.culprits(checks, syndromes)
+  if own is some(culprits) and ordinary.is_within_limit(checks, culprits.size) { return own }
+  pooled.culprits(checks, checks.syndromes(with_margins())) else own
 }
 
 fn propose(
