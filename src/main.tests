@@ -78,6 +78,24 @@ test "age spoils just the bytes that it's asked to, in a copy" with scenarios {
   })
 }
 
+test "aging a disc a second time doesn't heal it" with scenarios {
+  with_archive(20, () => {
+    age("sound data-001 --out once")
+    age("once data-001 --out twice")
+    expect shard("twice", "data-001") != shard("sound", "data-001")
+  })
+}
+
+test "discs that are aged one at a time are exposed together" with scenarios {
+  with_archive(20, () => {
+    age("sound data-000 --out one")
+    age("one data-001 --out two")
+    age("two data-002 --out three")
+    expect run_command("repair three --out fixed").exit_code == 3
+    expect shards("fixed") == shards("sound")
+  })
+}
+
 test "age refuses damage that the archive has no place for" with scenarios {
   with_archive(20, () => {
     expect run_command("age sound data-004 --out aged")
