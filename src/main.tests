@@ -96,6 +96,30 @@ test "discs that are aged one at a time are exposed together" with scenarios {
   })
 }
 
+test "after any runs of age, its discs are spoiled, and each in its own way" (seed: u32)
+    with scenarios {
+  var rng = random.new(seed)
+  victims = rng.sample(names, 3)
+  with_archive(64, () => {
+    var folder = "sound", aged = Set<Text>()
+    for step in 0..rng.between(1, 5) {
+      chosen = rng.sample(victims, rng.between(1, 3))
+      age("{folder} {chosen.join(" ")} --seed {rng.below(2)} --out aged-{step}")
+      folder = "aged-{step}"
+      aged.extend(chosen)
+    }
+
+    // A byte that's spoiled again may come right by chance, but most of them can't.
+    for name in aged {
+      (before, after) = (shard("sound", name), shard(folder, name))
+      expect List.filled_by(64, at => before[at] != after[at]).count(differs => differs) > 48
+    }
+
+    expect run_command("repair {folder} --out fixed").exit_code == if aged.size < 3 { 0 } else { 3 }
+    expect shards("fixed") == shards("sound")
+  })
+}
+
 test "age refuses damage that the archive has no place for" with scenarios {
   with_archive(20, () => {
     expect run_command("age sound data-004 --out aged")
