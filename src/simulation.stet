@@ -43,20 +43,21 @@ pub fn age(source: Source, burst: Burst, out: Path) {
     fail error.other("the damage doesn't fit in a shard, which has {shard_bytes} bytes")
   }
 
-  var victims = Set<Shard>()
+  // Each shard has its own noise, so those that are aged in separate runs aren't all wrong alike.
+  var victims = Map<Shard, random.Rng>()
   for name in burst.shard_names {
     shard = archive.shard_named(source.manifest.code, name)
-    victims.add(shard else fail error.other("the archive has no shard named {name}"))
+      else fail error.other("the archive has no shard named {name}")
+    victims[shard] = random.stream(burst.seed, shard)
   }
 
-  var rng = random.new(burst.seed)
   draft = Draft.create(out, source.manifest)
   for start in 0..shard_bytes by stripe_columns {
     end = min(start + stripe_columns, shard_bytes)
     var stripe = source.read(start, end)
-    for shard in victims {
+    for shard, edit rng in victims {
       for column in max(start, burst.start)..min(end, burst_end) {
-        stripe.row(shard)[column - start] ^= u8(1 + rng.below(255))
+        spoil(edit stripe.row(shard)[column - start], edit rng)
       }
     }
 
@@ -64,4 +65,12 @@ pub fn age(source: Source, burst: Burst, out: Path) {
   }
 
   draft.finish()
+}
+
+// Replaces the byte, since adding noise to it would be undone by the next run with the same seed.
+fn spoil(edit byte: u8, edit rng: random.Rng) {
+  claim byte != old byte
+
+  other = u8(rng.below(255))
+  byte = if other < byte { other } else { other + 1 }
 }
