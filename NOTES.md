@@ -7,13 +7,26 @@ more than the number of parity shards.
 ## Open questions
 - **What format does the real archive have?** The spec speaks of simulated shards and names no
   format, so the program has its own, with the usual Reed-Solomon code over GF(256).
-- **Which wins when one column's own answer disagrees with the pooled one?** Heavy damage makes a few
-  columns look like light damage to other discs, and the bytes can't tell the two apart. If every
-  column of a window looks within the limit, the ordinary answer wins. Otherwise the pooled one
-  does, for the whole window, which is labeled less certain. That's the one exception to rule 2.
+- **Which wins when one column's own answer disagrees with the pooled one?** Heavy damage makes a
+  few columns look like light damage to other discs, and the bytes can't tell the two apart. If
+  every column of a window looks within the limit, the ordinary answer wins. Otherwise the pooled
+  one does, for the whole window, which is labeled less certain. That's the one exception to rule 2.
+  Both choices cost something. With 10 + 4 shards and three bad discs:
+  - A column with two wrong bytes on other discs, in the same window, is repaired wrongly about one
+    time in 250. If the ordinary answer always won, one in 1,000 of the burst's own would be.
+  - A burst's last column that's alone in its window is repaired wrongly about one time in 1,000,
+    or one in 15 with 100 + 4 shards, and it's labeled `repaired`. Letting its neighbors overrule it
+    would mend that, but would widen the exception.
 - **What if pooling fails in a window that also has light damage?** Light damage must always be
   repaired, so each column that looks within the limit is. Some may only look so, and all of those
-  changes are labeled doubtful. That's the one place where rule 2 is put above rule 3.
+  changes are labeled doubtful. That's the one place where rule 2 is put above rule 3. With
+  10 + 2 shards and two discs wholly wrong, it changes some bytes in the copy of every sound disc.
+- **Should a bad sector, or a link to a mounted disc, stop the run?** Both do. Taking the file away
+  gets past a bad sector, but gives up the rest of that shard, which could instead be kept.
+- **Should shards that were padded to a whole sector be accepted?** If most or all were, the archive
+  is refused, because the sizes alone can't tell that from a wrong archive.json.
+- **Should a copy with unrepaired damage be refused as an archive?** It isn't. If 13 of 10 + 6
+  shards were missing, repairing the copy makes the other three match their zeros, and exits with 0.
 
 ## Rules that must always hold
 1. My original shards are never overwritten.
@@ -25,16 +38,18 @@ more than the number of parity shards.
 6. A larger archive takes no more memory.
 
 ## Other rules
-- An archive has at most 255 shards. The field's polynomial is 0x11d, the generator's roots are 1, 2,
-  4 and so on, and data-000 has each column's highest term, as in a QR code.
+- An archive has at most 255 shards. The field's polynomial is 0x11d, the generator's roots are 1,
+  2, 4 and so on, and data-000 has each column's highest term, as in a QR code.
 - "One solution" means one with the fewest culprits. Adding an innocent shard to those would always
   give another. If the equations leave several, no repair is offered.
 - Beyond the ordinary limit, a window's equations are pooled with columns from each side of it,
   twice as many as there are parity shards. If those have no answer, the window is pooled alone.
-- A shard with no file is missing, and a short one is missing from where it ends. A new window starts
-  there. Bytes past a shard's proper size are left out of the copy, and mapped as surplus.
+- A shard with no file is missing, and a short one is missing from where it ends. A new window
+  starts there. Bytes past a shard's proper size are left out of the copy, and mapped as surplus.
 - A shard that's there but can't be read stops the run, as does a link that leads out of the
   archive's folder. Without that file, the shard is rebuilt as a missing one.
 - An archive is refused if no shard has the size that archive.json implies, or if more shards share
   one longer size. Missing and empty shards don't count against that longer size.
 - The repaired copy has every shard, even the sound ones. It can't be inside the archive.
+- `age` gives each shard its own wrong values, even in separate runs with one seed. Aging a shard
+  again leaves it spoiled, though a few of its bytes come right by chance.

@@ -7,7 +7,7 @@ import ./parity { changes, is_among, is_within_limit }
 import ./pooled
 
 pub type Verdict =
-  | repaired  // Every column was within the ordinary limit.
+  | repaired  // Every column looked within the ordinary limit.
   | less_certain  // Some column was beyond it, and the pooled equations named the culprits.
   | unchecked  // Rebuilding the missing shards used up all of the checks.
   | doubtful  // Some columns still fail. Any others were repaired alone, and may have been misread.
