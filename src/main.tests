@@ -190,6 +190,139 @@ test "a burst that reaches one column into another window is repaired whole" wit
   })
 }
 
+// Writes the archive "aged", with two data shards. A shard that's empty here gets no file.
+fn with_shards(contents: [Str], scene: fn()) {
+  code = Code { data_shards: 2, parity_shards: contents.size - 2 }
+  manifest = json.encode(Manifest { code, content_bytes: 2 * contents[1].size })
+  scenarios.run(main, autostart: false, files: [("aged/archive.json", copy manifest.bytes)], () => {
+    for index, bytes in contents {
+      if not bytes.is_empty() { write_file("aged/{archive.shard_name(code, index)}", bytes) }
+    }
+
+    scene()
+  })
+}
+
+// Expects a less certain repair, whose copy has one of these letters all through each shard.
+fn expect_mended_to(letters: Str, summary: [Str]) {
+  expect run_command("repair aged --out fixed") == less_certain(summary)
+
+  code = Code { data_shards: 2, parity_shards: letters.size - 2 }
+  size = shard("aged", "data-001").size
+  for index, letter in letters.bytes {
+    expect shard("fixed", archive.shard_name(code, index)) == List.filled(size, letter)
+  }
+
+  expect run_command("repair fixed --out again")
+    == CommandResult { stdout: "No damage was found.\n" }
+}
+
+fn less_certain(summary: [Str]) -> CommandResult {
+  lines = summary.map(line => "{line}, less-certain\n").join("")
+  CommandResult {
+    exit_code: 3,
+    stdout: lines + "Every column now checks, but some repairs are less certain.\n",
+  }
+}
+
+// In each of the next five tests, the burst's shards could also account for the light column.
+test "light damage far from a burst gets its own answer, and is less certain" with scenarios {
+  var rng = random.new(1)
+  scenarios.run(main, autostart: false, files: [("scans", List.filled(40_960, u8(0)))], () => {
+    zeros = List.filled(4096, u8(0))
+    expect run_command("encode scans --out aged") == CommandResult {}
+    for index in 0..5 {
+      write_file("aged/data-00{index}", rng.bytes(100) + zeros[100..])
+    }
+
+    write_file("aged/data-007", concat([zeros[..3000], [1], zeros[3001..]]))
+    write_file("aged/data-009", concat([zeros[..3000], [135], zeros[3001..]]))
+
+    expect run_command("repair aged --out fixed").exit_code == 3
+    for index in 0..10 { expect shard("fixed", "data-00{index}") == zeros }
+    expect map_lines()[5..]
+      == ["data-007 3000 3001 1 wrong less-certain", "data-009 3000 3001 1 wrong less-certain"]
+  })
+}
+
+test "with four parity shards, a column is lone nine columns after a burst" with scenarios {
+  contents = [
+    "R=8#OzZZZZZZZZZZZZZZ",
+    "=zYsh6eeeeeeeeeeeeee",
+    "rg8C07KKKKKKKKKKKKKK",
+    "00000000000000t00000",
+    "--------------------",
+    "iiiiiiiiiiiiiiuiiiii",
+  ]
+
+  with_shards(contents, () => expect_mended_to("ZeK0-i", [
+    "data-000: 6 wrong bytes",
+    "data-001: 6 wrong bytes",
+    "parity-000: 6 wrong bytes",
+    "parity-001: 1 wrong byte",
+    "parity-003: 1 wrong byte",
+  ]))
+}
+
+test "eight columns after it, a column takes the pooled answer" with scenarios {
+  contents = [
+    "R=8#OzZZZZZZZZZZZZZZ",
+    "=zYsh6eeeeeeeeeeeeee",
+    "rg8C07KKKKKKKKKKKKKK",
+    "0000000000000t000000",
+    "--------------------",
+    "iiiiiiiiiiiiiuiiiiii",
+  ]
+
+  with_shards(contents, () => {
+    expect run_command("repair aged --out fixed") == less_certain([
+      "data-000: 7 wrong bytes",
+      "data-001: 7 wrong bytes",
+      "parity-000: 7 wrong bytes",
+    ])
+  })
+}
+
+test "a window's first column can be lone, and a heavy lone one is pooled" with scenarios {
+  contents = [
+    "ZZZZZZZZZR=8#OzZZZZZZZZZ7",
+    "eeeeeeeee=zYsh6eeeeeeeee2",
+    "KKKKKKKKKrg8C07KKKKKKKKK_",
+    "t000000000000000000000000",
+    "-------------------------",
+    "uiiiiiiiiiiiiiiiiiiiiiiii",
+  ]
+
+  with_shards(contents, () => expect_mended_to("ZeK0-i", [
+    "data-000: 7 wrong bytes",
+    "data-001: 7 wrong bytes",
+    "parity-000: 7 wrong bytes",
+    "parity-001: 1 wrong byte",
+    "parity-003: 1 wrong byte",
+  ]))
+}
+
+test "a column is lone among missing bytes, and its own answer rebuilds them" with scenarios {
+  contents = [
+    "",
+    "GtdzGennnnnnnnnnnnnn",
+    "FLOiX2KKKKKKKKKKKKKK",
+    "QMHmo5AAAAAAAAAAAAAA",
+    "uuuuuuuuuuuuuuuuuuuu",
+    "4444444444444444o444",
+    "rrrrrrrrrrrrrrrr+rrr",
+  ]
+
+  with_shards(contents, () => expect_mended_to("WnKAu4r", [
+    "data-000: 20 missing bytes",
+    "data-001: 6 wrong bytes",
+    "parity-000: 6 wrong bytes",
+    "parity-001: 6 wrong bytes",
+    "parity-003: 1 wrong byte",
+    "parity-004: 1 wrong byte",
+  ]))
+}
+
 test "hopeless damage is left alone and mapped, and doesn't stop other repairs" with scenarios {
   with_archive(100, () => {
     age("sound data-000 data-001 data-002 data-003 --length 20 --out heavy")
