@@ -35,6 +35,28 @@ pub spec fn Code.is_lightly_damaged(self, original: [u8], found: [u8], missing: 
     and parity.is_within_limit(found, original, missing, @parity_shards)
 }
 
+// Whether a column fails one of the checks that leave out its missing bytes.
+pub spec fn Code.shows_wrong_bytes(self, column: [u8], missing: [Shard]) -> Bool {
+  not parity.is_sound(parity.scaled(column, missing, missing.size), @parity_shards - missing.size)
+}
+
+// Whether no other column that's near this one, and in the window from `start` up to `end`, shows
+// wrong bytes.
+pub spec fn Code.is_lone(
+  self,
+  shards: Matrix,
+  missing: [Shard],
+  start: Int,
+  end: Int,
+  column: Int,
+) -> Bool {
+  every other in start..end {
+    if other != column and column - 2 * @parity_shards <= other <= column + 2 * @parity_shards {
+      not @shows_wrong_bytes(shards.down(other), missing)
+    }
+  }
+}
+
 // Whether these are exactly the columns that fail a parity check, in order.
 pub spec fn Code.fails_just(self, shards: Matrix, columns: [Size]) -> Bool {
   is_rising(columns)

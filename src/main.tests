@@ -8,6 +8,7 @@ import server/scenarios {
 import ./archive { Manifest }
 import ./run_model { Archive, Outcome }
 import ./samples { shuffled_shards, sound_shards }
+import ./matrix { Matrix }
 
 const names: List<Text> = [
   "data-000", "data-001", "data-002", "data-003",
@@ -580,4 +581,47 @@ test "they're the model's for every status, and for pooling with neighbors" with
 
   expect windows.any(window => window.used_margins and window.missing.is_empty())
   expect windows.any(window => window.used_margins and not window.missing.is_empty())
+}
+
+// Makes an archive with a burst that takes pooling, and a few columns elsewhere that each have one
+// more wrong byte, or are decoys. A decoy has light damage that the burst's shards could account
+// for.
+fn archive_with_decoys(edit rng: random.Rng) -> Archive {
+  code = Code { data_shards: rng.between(1, 3), parity_shards: rng.between(4, 5) }
+  (parity, size) = (code.parity_shards, 40)
+  sound = sound_shards(code, size, edit rng)
+  var files = List.filled_by(code.shard_count(), shard => copy sound.row(shard))
+  order = shuffled_shards(code, edit rng)
+  bad = order[..parity - 1]
+  start = rng.below(size - 6)
+  for shard in bad {
+    for at in start..start + 6 { files[shard][at] ^= u8(rng.below(256)) }
+  }
+
+  for at in rng.sample(List.filled_by(size, at => at), rng.between(1, 4)) {
+    // This sound column is zero but for the burst's shards and two others.
+    var column = Matrix.zeros(code.shard_count(), 1)
+    column.row(order[parity])[0] = u8(1 + rng.below(255))
+    code.rebuild(edit column, order[..parity])
+    for shard in if rng.chance(0.8) { order[parity - 1..parity + 1] } else { bad[..1] } {
+      files[shard][at] ^= column.row(shard)[0]
+    }
+  }
+
+  if parity == 5 and rng.chance(0.6) { files[bad[0]].truncate(rng.below(2) * rng.below(size)) }
+  Archive { parity, shard_bytes: size, files }
+}
+
+test "they're the model's wherever light damage falls beside a burst" with scenarios {
+  set_time_limit(120s)
+  var rng = random.new(1), windows = List<run_model.Window>()
+  for _ in 0..100 {
+    (archive, window) = (archive_with_decoys(edit rng), [13, 20, 4096][rng.below(3)])
+    expect_as_modeled(archive, window)
+    windows += archive.windows(window)
+  }
+
+  expect windows.any(window => not window.lone.is_empty() and not window.overruled.is_empty())
+  expect windows.any(window => not window.lone.is_empty() and not window.missing.is_empty())
+  expect windows.any(window => not window.lone.is_empty() and window.start > 0)
 }

@@ -82,9 +82,11 @@ spec fn is_accounted_for(
   offset: Int,
   before: [u8],
   after: [u8],
+  is_lone: Bool,
 ) -> Bool {
-  (missing.is_empty() and code.is_sound(before) and after == before)
-    or any region in regions { describes(region, code, missing, offset, before, after) }
+  (missing.is_empty() and code.is_sound(before) and after == before) or any region in regions {
+    describes(region, code, missing, offset, before, after, is_lone)
+  }
 }
 
 spec fn describes(
@@ -94,9 +96,10 @@ spec fn describes(
   offset: Int,
   before: [u8],
   after: [u8],
+  is_lone: Bool,
 ) -> Bool {
   region.verdict.fits(code, missing, before, after)
-    and region.verdict.restores(code, missing, before, after)
+    and region.verdict.restores(code, missing, before, after, is_lone)
     and (code.is_sound(after) or region.covers(:unresolved, offset))
     and every shard: Shard {
       shard >= min(before.size, after.size)
@@ -104,10 +107,26 @@ spec fn describes(
     }
 }
 
+// Whether one of the stripe's columns is lone in its window. `original` begins at `read_start`.
+spec fn Stripe.is_lone(
+  self,
+  code: Code,
+  window_columns: WindowColumns,
+  original: Matrix,
+  read_start: Int,
+  column: Int,
+) -> Bool {
+  first = @start - read_start
+  start = first + column / window_columns * window_columns
+  end = min(start + window_columns, @end - read_start)
+  code.is_lone(original, @missing, start, end, first + column)
+}
+
 // The first `count` of the stripe's columns are accounted for. `original` begins at `read_start`.
 spec fn Stripe.is_mapped(
   self,
   code: Code,
+  window_columns: WindowColumns,
   original: Matrix,
   read_start: Int,
   repaired: Matrix,
@@ -124,6 +143,7 @@ spec fn Stripe.is_mapped(
         @start + column,
         original.down(@start - read_start + column),
         repaired.down(column),
+        @is_lone(code, window_columns, original, read_start, column),
       )
     }
 }
@@ -142,6 +162,7 @@ fn repair_stripe(
         start == stripe.start
           and stripe.is_mapped(
             source.manifest.code,
+            window_columns,
             original,
             read_start,
             repaired,
@@ -172,7 +193,15 @@ fn repair_windows(
 ) -> (Matrix, List<Region>) {
   proved require original.height == code.shard_count()
   proved require read_start <= stripe.start and stripe.end <= read_start + original.width
-  claim stripe.is_mapped(code, original, read_start, result.0, result.1, stripe.end - stripe.start)
+  claim stripe.is_mapped(
+    code,
+    window_columns,
+    original,
+    read_start,
+    result.0,
+    result.1,
+    stripe.end - stripe.start,
+  )
 
   checks = code.checks(stripe.missing)
   margin = margin_of(code)
@@ -182,7 +211,15 @@ fn repair_windows(
   var repaired = original.columns(stripe_start, stripe_end), regions = List<Region>()
   var next = stripe_start
   while next < stripe_end {
-    invariant stripe.is_mapped(code, original, read_start, repaired, regions, next - stripe_start)
+    invariant stripe.is_mapped(
+      code,
+      window_columns,
+      original,
+      read_start,
+      repaired,
+      regions,
+      next - stripe_start,
+    )
     invariant every column in next - stripe_start..repaired.width {
       repaired.down(column) == original.down(stripe_start + column)
     }
@@ -213,10 +250,7 @@ inline fn region_of(
 ) -> Region {
   proved require found.height == code.shard_count()
     and repair.is_labeled_truly(code, missing, found)
-  proved require every column in 0..found.width {
-    repair.verdict.restores(code, missing, found.down(column), repair.shards.down(column))
-  }
-
+  proved require repair.restores_light_damage(code, missing, found)
   proved require matrix.is_rising(repair.failing_columns)
     and every column in repair.failing_columns { column < found.width }
   proved require every column in 0..found.width {
@@ -224,7 +258,9 @@ inline fn region_of(
   }
 
   claim every column in 0..found.width {
-    describes(result, code, missing, start + column, found.down(column), repair.shards.down(column))
+    (before, after) = (found.down(column), repair.shards.down(column))
+    is_lone = code.is_lone(found, missing, 0, found.width, column)
+    describes(result, code, missing, start + column, before, after, is_lone)
   }
 
   Region.of_repair(start, missing, found, repair)

@@ -14,6 +14,10 @@ pub data Window {
   columns: List<List<u8>>,  // as they're written
   unresolved: List<Int> = [],
   used_margins: Bool = false,
+
+  // The light columns whose own answer isn't the pooled one, by whether they kept it.
+  lone: List<Int> = [],
+  overruled: List<Int> = [],
 }
 
 data Finding { shard: Text, fault: Text, status: Text, offsets: List<Int> }
@@ -64,8 +68,26 @@ fn Archive.decode(self, start: Int, end: Int, next_cut: Int) -> Window {
   wider = @columns(max(start - 2 * @parity, 0), min(end + 2 * @parity, next_cut))
   answer = pooled_answer(wider, @parity, missing) else own_answer
   culprits = answer else return Window { ..window, status: "doubtful" }
-  columns = found.map(column => mended(culprits + missing, column, @parity))
-  Window { start, missing, status: "less-certain", columns, used_margins: own_answer is none }
+  var columns = found.map(column => mended(culprits + missing, column, @parity))
+  var overruled = List<Int>(), lone = List<Int>()
+  for index, own in window.columns {
+    if window.unresolved.has(start + index) or own == columns[index] { continue }
+    if @is_lone(found, missing, index) {
+      columns[index] = own
+      lone.push(start + index)
+    } else {
+      overruled.push(start + index)
+    }
+  }
+
+  used_margins = own_answer is none
+  Window { start, missing, status: "less-certain", columns, used_margins, lone, overruled }
+}
+
+fn Archive.is_lone(self, found: [List<u8>], missing: [Int], index: Int) -> Bool {
+  numbers(0, found.size)
+    .filter(other => 1 <= (other - index).abs() <= 2 * @parity)
+    .all(other => smallest_explanations([found[other]], @parity, missing) == [[]])
 }
 
 fn Archive.findings_in(self, window: Window) -> List<Finding> {

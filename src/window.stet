@@ -29,15 +29,16 @@ pub spec fn Verdict.fits(self, code: Code, missing: [Shard], before: [u8], after
 }
 
 // If a column's damage was within the ordinary limit, it's written as it was before the damage. The
-// exception is a less certain window, where the pooled answer wins.
+// exception is amid other damage in a less certain window, where the pooled answer wins.
 pub spec fn Verdict.restores(
   self,
   code: Code,
   missing: [Shard],
   before: [u8],
   after: [u8],
+  is_lone: Bool,
 ) -> Bool {
-  self is :less_certain or every original: List<u8> {
+  (self is :less_certain and not is_lone) or every original: List<u8> {
     if code.is_lightly_damaged(original, before, missing) { after == original }
   }
 }
@@ -45,6 +46,18 @@ pub spec fn Verdict.restores(
 pub spec fn Repair.is_labeled_truly(self, code: Code, missing: [Shard], found: Matrix) -> Bool {
   @shards.has_shape_of(found) and every column in 0..found.width {
     @verdict.fits(code, missing, found.down(column), @shards.down(column))
+  }
+}
+
+pub spec fn Repair.restores_light_damage(
+  self,
+  code: Code,
+  missing: [Shard],
+  found: Matrix,
+) -> Bool {
+  every column in 0..found.width {
+    is_lone = code.is_lone(found, missing, 0, found.width, column)
+    @verdict.restores(code, missing, found.down(column), @shards.down(column), is_lone)
   }
 }
 
@@ -65,17 +78,17 @@ pub fn repair(checks: Checks, found: Matrix, with_margins: fn() -> Matrix) -> Re
   // No damage is overlooked, and a sound window is left alone.
   claim (result is none) == (checks.missing.is_empty() and checks.code.fails_just(found, []))
 
-  // Damage within the ordinary limit is put right exactly, unless the window is less certain...
-  claim every column in 0..found.width {
-    before = found.down(column)
-    match result {
-      none => Verdict.repaired.restores(checks.code, checks.missing, before, before)
-      some(offered) =>
-        offered.verdict.restores(checks.code, checks.missing, before, offered.shards.down(column))
+  // Damage within the ordinary limit is put right exactly, unless the window is less certain and
+  // the column isn't lone...
+  claim match result {
+    none => every column in 0..found.width {
+      before = found.down(column)
+      Verdict.repaired.restores(checks.code, checks.missing, before, before, true)
     }
+    some(offered) => offered.restores_light_damage(checks.code, checks.missing, found)
   }
 
-  // ...and it's only less certain or doubtful if some column's damage is beyond that limit.
+  // ...and a window is only less certain or doubtful if some column is beyond that limit.
   claim if result is some(offered) and offered.verdict is :less_certain | :doubtful {
     has_heavy_column(checks, found)
   }
