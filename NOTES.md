@@ -2,21 +2,12 @@
 
 A *column* is the byte at one offset of every shard, and a *window* is a run of neighboring columns.
 A column is within the *ordinary limit* if twice its wrong bytes, plus its missing bytes, come to no
-more than the number of parity shards.
+more than the number of parity shards. It's *lone* if no other column of its window within 2 × parity
+columns of it shows wrong bytes. Missing bytes alone don't count, nor do columns of other windows.
 
 ## Open questions
 - **What format does the real archive have?** The spec speaks of simulated shards and names no
   format, so the program has its own, with the usual Reed-Solomon code over GF(256).
-- **Which wins when one column's own answer disagrees with the pooled one?** Heavy damage makes a
-  few columns look like light damage to other discs, and the bytes can't tell the two apart. If
-  every column of a window looks within the limit, the ordinary answer wins. Otherwise the pooled
-  one does, for the whole window, which is labeled less certain. That's the one exception to rule 2.
-  Both choices cost something. With 10 + 4 shards and three bad discs:
-  - A column with two wrong bytes on other discs, in the same window, is repaired wrongly about one
-    time in 250. If the ordinary answer always won, one in 1,000 of the burst's own would be.
-  - A burst's last column that's alone in its window is repaired wrongly about one time in 1,000,
-    or one in 15 with 100 + 4 shards, and it's labeled `repaired`. Letting its neighbors overrule it
-    would mend that, but would widen the exception.
 - **What if pooling fails in a window that also has light damage?** Light damage must always be
   repaired, so each column that looks within the limit is. Some may only look so, and all of those
   changes are labeled doubtful. That's the one place where rule 2 is put above rule 3. With
@@ -30,7 +21,8 @@ more than the number of parity shards.
 
 ## Rules that must always hold
 1. My original shards are never overwritten.
-2. Damage within the ordinary limit is always repaired, however many discs it's scattered over.
+2. A column within the ordinary limit is put back exactly, however many discs the damage is scattered
+   over, unless its window is less certain and it isn't lone.
 3. Beyond that limit, I'm offered a repair only if the pooled equations have one solution and every
    column then checks.
 4. Such a repair is always labeled as less certain.
@@ -44,6 +36,10 @@ more than the number of parity shards.
   give another. If the equations leave several, no repair is offered.
 - Beyond the ordinary limit, a window's equations are pooled with columns from each side of it,
   twice as many as there are parity shards. If those have no answer, the window is pooled alone.
+- If every column of a window looks within the ordinary limit, each gets its own answer, even one
+  that's really the end of a burst. Otherwise the pooled answer wins, except in a lone column that
+  looks within the limit. That gets its own answer, which is labeled less certain like the rest of
+  its window. It still takes part in pooling, so it can add culprits, or leave pooling with no answer.
 - A shard with no file is missing, and a short one is missing from where it ends. A new window
   starts there. Bytes past a shard's proper size are left out of the copy, and mapped as surplus.
 - A shard that's there but can't be read stops the run, as does a link that leads out of the

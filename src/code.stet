@@ -125,6 +125,7 @@ pub type Checks {
 }
   claim @weights.height == @code.parity_shards - @missing.size
   claim @weights.width == @code.shard_count()
+  claim every shard in @missing { shard < @code.shard_count() }
   // They're the code's real parity checks.
   claim every shard in 0..@weights.width { has_weights(@weights, @missing, shard, @weights.height) }
 
@@ -143,6 +144,7 @@ spec fn has_weights(weights: Matrix, missing: [Shard], shard: Int, count: Int) -
 
 // Returns none if too many shards are missing to rebuild them.
 pub fn Code.checks(self, missing: [Shard]) -> Checks? {
+  require every shard in missing { shard < @shard_count() }
   claim (result is none) == (missing.size > @parity_shards)
   claim if result is some(checks) { checks.code == self and checks.missing == missing }
 

@@ -41,6 +41,22 @@ pub proof fn points_differ(shard_count: Int, a: Int, b: Int) {
   }
 }
 
+pub proof fn present_scale_is_nonzero(shard_count: Int, shard: Int, missing: [Shard], count: Int) {
+  require shard_count <= max_shards, 0 <= shard < shard_count, 0 <= count <= missing.size
+  require every other in missing { other < shard_count and other != shard }
+  claim parity.scale(shard_count, shard, missing, count) != 0
+
+  if count > 0 {
+    last = count - 1
+    present_scale_is_nonzero(shard_count, shard, missing, last)
+    points_differ(shard_count, shard, missing[last])
+    field.product_is_zero(
+      parity.scale(shard_count, shard, missing, last),
+      point(shard_count, shard) ^ point(shard_count, missing[last]),
+    )
+  }
+}
+
 pub proof fn sums_add(a: [u8], b: [u8], check: Int, count: Int) {
   require a.size == b.size, 0 <= count <= a.size
   claim partial_sum(difference(a, b), check, count)

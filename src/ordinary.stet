@@ -214,3 +214,28 @@ proof fn light_damage_is_decodable(checks: Checks, original: [u8], found: [u8], 
 
   prove nonzero_count(errors) <= parity.changes(found, original, missing)
 }
+
+// Light damage can't hide: if a column shows no wrong bytes, only its missing ones can differ.
+pub proof fn light_damage_shows(checks: Checks, original: [u8], found: [u8]) {
+  require checks.code.is_lightly_damaged(original, found, checks.missing)
+  require found.size == checks.weights.width,
+    not checks.code.shows_wrong_bytes(found, checks.missing)
+  claim every shard in 0..found.size {
+    is_among(shard, checks.missing) or found[shard] == original[shard]
+  }
+
+  missing = checks.missing
+  errors = errors_in(checks, original, found)
+  light_damage_is_decodable(checks, original, found, range_list(0, checks.count()).map(_ => u8(0)))
+  distance.sparse_is_zero(errors, checks.count())
+  prove every shard in 0..found.size {
+    is_among(shard, missing) or found[shard] == original[shard]
+  } by {
+    if not is_among(shard, missing) {
+      scale = parity.scale(found.size, shard, missing, missing.size)
+      distance.present_scale_is_nonzero(found.size, shard, missing, missing.size)
+      field.product_distributes(scale, found[shard], original[shard])
+      field.product_is_zero(scale, found[shard] ^ original[shard])
+    }
+  }
+}

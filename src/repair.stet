@@ -220,6 +220,7 @@ fn repair_windows(
       regions,
       next - stripe_start,
     )
+    invariant next == stripe_end or (next - stripe_start) % window_columns == 0
     invariant every column in next - stripe_start..repaired.width {
       repaired.down(column) == original.down(stripe_start + column)
     }
@@ -227,6 +228,13 @@ fn repair_windows(
     (start, end) = (next, min(next + window_columns, stripe_end))
     next = end
     found = original.columns(start, end)
+    prove every column in start - stripe_start..end - stripe_start {
+      stripe.is_lone(code, window_columns, original, read_start, column)
+        == code.is_lone(found, stripe.missing, 0, found.width, stripe_start + column - start)
+    } by {
+      prove column / window_columns * window_columns == start - stripe_start
+    }
+
     repair = if checks is some(remaining) {
       (wider_start, wider_end) = (max(start - margin, 0), min(end + margin, original.width))
       window.repair(remaining, found, () => original.columns(wider_start, wider_end)) else continue

@@ -1,7 +1,7 @@
 // Repairs one window of columns, and says how far the repair can be trusted.
 import ./code { Checks, Code, Shard, matches_outside }
 import ./distance
-import ./matrix { Matrix }
+import ./matrix { Matrix, is_rising }
 import ./ordinary
 import ./parity { changes, is_among, is_within_limit }
 import ./pooled
@@ -64,8 +64,27 @@ pub spec fn Repair.restores_light_damage(
 // The changes are all in one set of shards, which leaves a check to spare.
 spec fn shares_culprits(checks: Checks, found: Matrix, shards: Matrix) -> Bool {
   any culprits: List<Shard> {
-    culprits.size < checks.count() and matches_outside(shards, found, culprits + checks.missing)
+    culprits.size < checks.count() and blames_only(checks, found, shards, culprits)
   }
+}
+
+// Only a lone column may be changed in other shards, and then only within the ordinary limit.
+spec fn blames_only(checks: Checks, found: Matrix, shards: Matrix, culprits: [Shard]) -> Bool {
+  shards.has_shape_of(found) and every column in 0..found.width {
+    (stands_alone(checks, found, column) and is_changed_lightly(checks, found, shards, column))
+      or every shard in 0..found.height {
+        is_among(shard, culprits + checks.missing)
+          or shards.down(column)[shard] == found.down(column)[shard]
+      }
+  }
+}
+
+spec fn stands_alone(checks: Checks, found: Matrix, column: Int) -> Bool {
+  checks.code.is_lone(found, checks.missing, 0, found.width, column)
+}
+
+spec fn is_changed_lightly(checks: Checks, found: Matrix, shards: Matrix, column: Int) -> Bool {
+  changes(found.down(column), shards.down(column), checks.missing) <= checks.count() / 2
 }
 
 spec fn has_heavy_column(checks: Checks, found: Matrix) -> Bool {
@@ -102,7 +121,7 @@ pub fn repair(checks: Checks, found: Matrix, with_margins: fn() -> Matrix) -> Re
   // Its verdict is true of every column's changes.
   claim if result is some(offered) { offered.is_labeled_truly(checks.code, checks.missing, found) }
 
-  // A repair beyond the ordinary limit blames one set of shards for the whole window.
+  // A repair beyond the ordinary limit blames one set of shards for all but the lone columns.
   claim if result is some(offered) and offered.verdict is :less_certain {
     shares_culprits(checks, found, offered.shards)
   }
@@ -158,6 +177,20 @@ pub fn repair(checks: Checks, found: Matrix, with_margins: fn() -> Matrix) -> Re
     )
   }
 
+  prove every column in 0..found.width {
+    every original: List<u8> {
+      if proposal.verdict is :less_certain
+          and stands_alone(checks, found, column)
+          and checks.code.is_lightly_damaged(original, found.down(column), checks.missing) {
+        proposal.shards.down(column) == original
+      }
+    }
+  } by {
+    if proposal.verdict is :less_certain and stands_alone(checks, found, column) {
+      lone_column_is_restored(checks, original, found.down(column), proposal.shards.down(column))
+    }
+  }
+
   proposal
 }
 
@@ -197,6 +230,7 @@ fn propose(
     :repaired | :doubtful => checks.count() > 0 and stays_within_limit(checks, found, result)
     :less_certain => shares_culprits(checks, found, result.shards)
       and changes_at_most(checks, found, result.shards, checks.count() - 1)
+      and spares_lone_columns(checks, found, result.shards)
     :unchecked => checks.count() == 0 and changes_at_most(checks, found, result.shards, 0)
     :lost => false
   }
@@ -208,8 +242,9 @@ fn propose(
       return rebuild(checks, found, culprits, :repaired)
     }
 
-    if has_column_beyond_limit(checks, found, syndromes) {
-      return rebuild(checks, found, culprits, :less_certain)
+    damaged = syndromes.nonzero_columns()
+    if has_column_beyond_limit(checks, found, syndromes, damaged) {
+      return repair_together(checks, found, syndromes, damaged, culprits)
     }
   }
 
@@ -234,11 +269,35 @@ spec fn fails_only_if_heavy(checks: Checks, found: Matrix, failing_columns: [Siz
   every column in failing_columns { not ordinary.is_light(checks, found.down(column)) }
 }
 
-fn has_column_beyond_limit(checks: Checks, found: Matrix, syndromes: Matrix) -> Bool {
-  proved require checks.are_syndromes(syndromes, found)
+// Whether these are exactly the columns that show wrong bytes, in order.
+spec fn lists_damage(checks: Checks, found: Matrix, damaged: [Size]) -> Bool {
+  is_rising(damaged)
+    and (every column in damaged { column < found.width })
+    and every column in 0..found.width {
+      damaged.has(column) == checks.code.shows_wrong_bytes(found.down(column), checks.missing)
+    }
+}
+
+// Each lone column that shows light damage is changed within the ordinary limit.
+spec fn spares_lone_columns(checks: Checks, found: Matrix, shards: Matrix) -> Bool {
+  every column in 0..found.width {
+    if stands_alone(checks, found, column)
+        and checks.code.shows_wrong_bytes(found.down(column), checks.missing)
+        and ordinary.is_light(checks, found.down(column)) {
+      is_changed_lightly(checks, found, shards, column)
+    }
+  }
+}
+
+fn has_column_beyond_limit(
+  checks: Checks,
+  found: Matrix,
+  syndromes: Matrix,
+  damaged: [Size],
+) -> Bool {
+  proved require checks.are_syndromes(syndromes, found) and lists_damage(checks, found, damaged)
   claim if result { has_heavy_column(checks, found) }
 
-  damaged = syndromes.nonzero_columns()
   damaged.any(column => ordinary.corrections_in(checks, found, syndromes, column) is none)
 }
 
@@ -256,6 +315,84 @@ fn rebuild(checks: Checks, take shards: Matrix, culprits: [Shard], verdict: Verd
   }
 
   Repair { verdict, shards }
+}
+
+// Rebuilds the culprits, except that a lone column within the ordinary limit gets its own answer.
+fn repair_together(
+  checks: Checks,
+  found: Matrix,
+  syndromes: Matrix,
+  damaged: [Size],
+  culprits: [Shard],
+) -> Repair {
+  proved require checks.are_syndromes(syndromes, found) and lists_damage(checks, found, damaged)
+  proved require culprits.size < checks.count()
+  claim result.verdict is :less_certain and result.failing_columns.is_empty()
+  claim blames_only(checks, found, result.shards, culprits)
+  claim changes_at_most(checks, found, result.shards, checks.count() - 1)
+  claim spares_lone_columns(checks, found, result.shards)
+
+  var shards = rebuild(checks, found, culprits, :less_certain).shards
+  spec pooled_shards = shards
+  lone = lone_columns(damaged, 2 * checks.code.parity_shards)
+  prove every c in 0..found.width {
+    lone.has(c) == (damaged.has(c) and stands_alone(checks, found, c))
+  } by {
+    apart_means_lone(checks, found, damaged, c)
+  }
+
+  for index, column in lone {
+    invariant shards.has_shape_of(found)
+    invariant every c in 0..found.width {
+      shards.down(c) == pooled_shards.down(c)
+        or (lone.has(c) and is_changed_lightly(checks, found, shards, c))
+    }
+
+    invariant every c in lone[..index] {
+      if ordinary.is_light(checks, found.down(c)) { is_changed_lightly(checks, found, shards, c) }
+    }
+
+    corrections = ordinary.corrections_in(checks, found, syndromes, column) else continue
+    wrong_shards = corrections.map(wrong => wrong.shard)
+    own = rebuild(checks, found.columns(column, column + 1), wrong_shards, :less_certain)
+    shards.set_columns(column, own.shards)
+  }
+
+  Repair { verdict: :less_certain, shards }
+}
+
+spec fn is_apart(damaged: [Size], reach: Int, column: Int) -> Bool {
+  every other in damaged {
+    other == column or not column - reach <= other <= column + reach
+  }
+}
+
+proof fn apart_means_lone(checks: Checks, found: Matrix, damaged: [Size], column: Int) {
+  require lists_damage(checks, found, damaged)
+  claim is_apart(damaged, 2 * checks.code.parity_shards, column)
+    == stands_alone(checks, found, column)
+
+  prove every other in damaged {
+    checks.code.shows_wrong_bytes(found.down(other), checks.missing)
+  }
+}
+
+// Returns the damaged columns that have no other within `reach` of them.
+fn lone_columns(damaged: [Size], reach: Size) -> List<Size> {
+  proved require is_rising(damaged)
+  claim every column in result { damaged.has(column) and is_apart(damaged, reach, column) }
+  claim every column in damaged {
+    if is_apart(damaged, reach, column) { result.has(column) }
+  }
+
+  var lone = List<Size>()
+  for index, column in damaged {
+    if index > 0 and column - damaged[index - 1] <= reach { continue }
+    if index + 1 < damaged.size and damaged[index + 1] - column <= reach { continue }
+    lone.push(column)
+  }
+
+  lone
 }
 
 spec fn no_shards() -> [Shard] { [] }
@@ -361,5 +498,26 @@ pub proof fn labels_can_be_trusted(
 
   if code.is_sound(written) and verdict is not :less_certain {
     distance.original_is_unique(found, original, written, missing, code.parity_shards)
+  }
+}
+
+// A lone column with light damage either gets its own answer, or shows no wrong bytes. Then it has
+// none, and the culprits are too few to turn it into another sound column.
+proof fn lone_column_is_restored(checks: Checks, original: [u8], found: [u8], written: [u8]) {
+  require found.size == checks.code.shard_count(), written.size == found.size
+  require checks.code.is_lightly_damaged(original, found, checks.missing)
+  require Verdict.less_certain.fits(checks.code, checks.missing, found, written)
+  require not checks.code.shows_wrong_bytes(found, checks.missing)
+    or changes(found, written, checks.missing) <= checks.count() / 2
+  claim written == original
+
+  if checks.code.shows_wrong_bytes(found, checks.missing) {
+    distance.original_is_unique(found, original, written, checks.missing, checks.code.parity_shards)
+  } else {
+    ordinary.light_damage_shows(checks, original, found)
+    prove changes(original, written, checks.missing) == changes(found, written, checks.missing)
+    distance.sound_columns_are_far_apart(
+      original, written, checks.missing, checks.code.parity_shards,
+    )
   }
 }
