@@ -231,8 +231,6 @@ fn repair_windows(
     prove every column in start - stripe_start..end - stripe_start {
       stripe.is_lone(code, window_columns, original, read_start, column)
         == code.is_lone(found, stripe.missing, 0, found.width, stripe_start + column - start)
-    } by {
-      prove column / window_columns * window_columns == start - stripe_start
     }
 
     repair = if checks is some(remaining) {

@@ -333,7 +333,6 @@ fn repair_together(
   claim spares_lone_columns(checks, found, result.shards)
 
   var shards = rebuild(checks, found, culprits, :less_certain).shards
-  spec pooled_shards = shards
   lone = lone_columns(damaged, 2 * checks.code.parity_shards)
   prove every c in 0..found.width {
     lone.has(c) == (damaged.has(c) and stands_alone(checks, found, c))
@@ -342,12 +341,6 @@ fn repair_together(
   }
 
   for index, column in lone {
-    invariant shards.has_shape_of(found)
-    invariant every c in 0..found.width {
-      shards.down(c) == pooled_shards.down(c)
-        or (lone.has(c) and is_changed_lightly(checks, found, shards, c))
-    }
-
     invariant every c in lone[..index] {
       if ordinary.is_light(checks, found.down(c)) { is_changed_lightly(checks, found, shards, c) }
     }
@@ -515,7 +508,6 @@ proof fn lone_column_is_restored(checks: Checks, original: [u8], found: [u8], wr
     distance.original_is_unique(found, original, written, checks.missing, checks.code.parity_shards)
   } else {
     ordinary.light_damage_shows(checks, original, found)
-    prove changes(original, written, checks.missing) == changes(found, written, checks.missing)
     distance.sound_columns_are_far_apart(
       original, written, checks.missing, checks.code.parity_shards,
     )
