@@ -194,7 +194,8 @@ test "a burst that reaches one column into another window is repaired whole" wit
 // Writes the archive "aged", with two data shards. A shard that's empty here gets no file.
 fn with_shards(contents: [Str], scene: fn()) {
   code = Code { data_shards: 2, parity_shards: contents.size - 2 }
-  manifest = json.encode(Manifest { code, content_bytes: 2 * contents[1].size })
+  size = max(contents[0].size, contents[1].size)
+  manifest = json.encode(Manifest { code, content_bytes: 2 * size })
   scenarios.run(main, autostart: false, files: [("aged/archive.json", copy manifest.bytes)], () => {
     for index, bytes in contents {
       if not bytes.is_empty() { write_file("aged/{archive.shard_name(code, index)}", bytes) }
@@ -375,6 +376,46 @@ test "with more missing than that, they're zeros and the rest is copied" with sc
       == names[..5].map(name => "{name} 0 10 10 missing unrepaired")
         + ["unknown 0 10 10 unresolved unrepaired"]
     expect shards("fixed") == List.filled(5, List.filled(10, u8(0))) + survivors
+  })
+}
+
+fn expect_refused_as_failed_copy(folder: Str) {
+  expect run_command("repair {folder} --out refused") == trouble(
+    "damage-map.tsv lists unrepaired damage, so this is a copy from a failed repair. "
+      + "Repair from the originals, or remove the map to go on anyway."
+  )
+  expect not has_folder("refused")
+}
+
+fn has_folder(name: Str) -> Bool {
+  scenarios.main_host().edit_disk(disk => disk.is_folder(name))
+}
+
+test "a copy that couldn't be repaired is refused, until its map is removed" with scenarios {
+  with_shards(["sutra", "", "", ""], () => {
+    expect run_command("repair aged --out fixed") == CommandResult {
+      exit_code: 1,
+      stdout: """
+        data-001: 5 missing bytes, unrepaired
+        parity-000: 5 missing bytes, unrepaired
+        parity-001: 5 missing bytes, unrepaired
+        unknown: 5 unresolved columns, unrepaired
+        Some damage couldn't be repaired.\n
+        """,
+    }
+
+    expect_refused_as_failed_copy("fixed")
+    remove_file("fixed/damage-map.tsv")
+    expect run_command("repair fixed --out again").exit_code == 0 and has_folder("again")
+  })
+}
+
+test "a map that can't be read stops the run" with scenarios {
+  with_archive(10, () => {
+    write_file("sound/damage-map.tsv/inside", "")
+    expect run_command("repair sound --out fixed")
+      == trouble(`"sound/damage-map.tsv": it's a folder`)
+    expect not has_folder("fixed")
   })
 }
 
