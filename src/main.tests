@@ -410,6 +410,46 @@ test "a copy that couldn't be repaired is refused, until its map is removed" wit
   })
 }
 
+test "any line that's unrepaired gets a copy refused, and no other line matters" (seed: u32)
+    with scenarios {
+  var rng = random.new(seed)
+  statuses = ["repaired", "less-certain", "unchecked", "doubtful"]
+  var lines = List.filled_by([0, 3, 3000][rng.below(3)], at => {
+    "data-001\t{at}\t{at + 1}\t1\twrong\t{statuses[rng.below(4)]}"
+  })
+
+  if rng.chance(0.3) { lines.push("a note about the unrepaired discs") }
+  has_failed = rng.chance(0.5)
+  if has_failed {
+    at = [0, rng.below(lines.size + 1), lines.size][rng.below(3)]
+    lines.insert(at, "data-000\t0\t10\t10\tmissing\tunrepaired")
+  }
+
+  // An editor may have changed the line endings, or dropped the last.
+  ending = if rng.chance(0.5) { "\n" } else { "\r\n" }
+  map = lines.join(ending) + if rng.chance(0.5) { ending } else { "" }
+  with_archive(10, () => {
+    age("sound data-001 --length {rng.below(3)} --out aged")
+    without_map = run_command("repair aged --out plain")
+    write_file("aged/damage-map.tsv", map)
+    if has_failed {
+      expect_refused_as_failed_copy("aged")
+    } else {
+      expect run_command("repair aged --out fixed") == without_map
+      expect shards("fixed") == shards("sound")
+    }
+  })
+}
+
+test "whatever fails while its map is read, a failed copy isn't repaired" with scenarios {
+  with_archive(10, () => {
+    for name in names[..7] { remove_file("sound/{name}") }
+    expect run_command("repair sound --out failed").exit_code == 1
+    outcome = simulate(() => run_command("repair failed --out fixed"))
+    expect outcome.stdout == "" and not has_folder("fixed")
+  })
+}
+
 test "a map that can't be read stops the run" with scenarios {
   with_archive(10, () => {
     write_file("sound/damage-map.tsv/inside", "")
@@ -588,6 +628,14 @@ fn expect_as_modeled(archive: Archive, window: Int) {
     } else {
       copies = shard_names.map(name => shard("fixed", name))
       expect Outcome { exit_code, shards: copies, map_lines: map_lines() } == archive.repair(window)
+
+      // A second run says that the copy is sound just if the first left no damage in it.
+      if exit_code == 1 {
+        expect_refused_as_failed_copy("fixed")
+      } else {
+        expect run_command("repair fixed --out again")
+          == CommandResult { stdout: "No damage was found.\n" }
+      }
     }
 
     expect shard_names.map(name => read_file_bytes("aged/{name}") else []) == archive.files

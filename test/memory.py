@@ -63,12 +63,19 @@ def long_map(shard_bytes):
 
     peak = peak_kb(0, "repair", "sound", "--out", "fixed", "--window", 1)
     assert map_line_count() == 2 * shard_bytes
-    return {"repair with a long map": peak}
+    peaks = {"repair with a long map": peak}
+    peaks["check of its copy"] = peak_kb(0, "repair", "fixed", "--out", "checked")
+
+    with open("fixed/damage-map.tsv", "a") as lines:
+        lines.write("unknown\t0\t1\t1\tunresolved\tunrepaired\n")
+    peaks["refusal of its copy"] = peak_kb(2, "repair", "fixed", "--out", "refused")
+    assert not os.path.exists("refused")
+    return peaks
 
 
 def measure(case, shard_bytes):
     peaks = case(shard_bytes)
-    for folder in ["sound", "aged", "hopeless", "fixed"]:
+    for folder in ["sound", "aged", "hopeless", "fixed", "checked"]:
         shutil.rmtree(folder, ignore_errors=True)
     return peaks
 
