@@ -16,8 +16,6 @@ columns of it shows wrong bytes. Missing bytes alone don't count, nor do columns
   gets past a bad sector, but gives up the rest of that shard, which could instead be kept.
 - **Should shards that were padded to a whole sector be accepted?** If most or all were, the archive
   is refused, because the sizes alone can't tell that from a wrong archive.json.
-- **Should a copy with unrepaired damage be refused as an archive?** It isn't. If 13 of 10 + 6
-  shards were missing, repairing the copy makes the other three match their zeros, and exits with 0.
 
 ## Rules that must always hold
 1. My original shards are never overwritten.
@@ -28,6 +26,7 @@ columns of it shows wrong bytes. Missing bytes alone don't count, nor do columns
 4. Such a repair is always labeled as less certain.
 5. The damage map accounts for every byte that was changed, and every column that still fails.
 6. A larger archive takes no more memory.
+7. A copy whose map lists unrepaired damage is never reported as sound or repaired.
 
 ## Other rules
 - An archive has at most 255 shards. The field's polynomial is 0x11d, the generator's roots are 1,
@@ -44,6 +43,8 @@ columns of it shows wrong bytes. Missing bytes alone don't count, nor do columns
   starts there. Bytes past a shard's proper size are left out of the copy, and mapped as surplus.
 - A shard that's there but can't be read stops the run, as does a link that leads out of the
   archive's folder. Without that file, the shard is rebuilt as a missing one.
+- A damage-map.tsv that's there but can't be read stops `repair`, even if it's a link to nothing. A
+  line's status is its sixth field, and lines that have none are passed over. `age` ignores the map.
 - An archive is refused if no shard has the size that archive.json implies, or if more shards share
   one longer size. Missing and empty shards don't count against that longer size.
 - The repaired copy has every shard, even the sound ones. It can't be inside the archive.

@@ -312,6 +312,9 @@ pub fn DamageMap.lines_of(self, region: Region) -> Text {
   lines
 }
 
+// Whether a line of a map's file has the status "unrepaired".
+pub fn is_unrepaired(line: [u8]) -> Bool { line.split('\t').get(5) == "unrepaired".bytes }
+
 pub fn DamageMap.has(self, verdict: Verdict) -> Bool { @totals.any((key, _) => key.1 == verdict) }
 
 // Returns a line for each total, in the order of the shards.

@@ -84,6 +84,7 @@ fn conclusion(map: DamageMap) -> (u8, Text) {
 
 fn run_repair(folder: Path, options: RepairOptions) -> u8 {
   source = open_to_copy(folder, options.out.path())
+  repair.refuse_failed_copy(folder)
   map = repair.repair_archive(source, options.window, options.out.path())
   (exit_code, last_line) = conclusion(map)
   Console.print(map.summary() + last_line)

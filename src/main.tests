@@ -381,8 +381,8 @@ test "with more missing than that, they're zeros and the rest is copied" with sc
 
 fn expect_refused_as_failed_copy(folder: Str) {
   expect run_command("repair {folder} --out refused") == trouble(
-    "damage-map.tsv lists unrepaired damage, so this is a copy from a failed repair. "
-      + "Repair from the originals, or remove the map to go on anyway."
+    "damage-map.tsv lists unrepaired damage: "
+      + "repair from the originals, or remove the map to go on anyway"
   )
   expect not has_folder("refused")
 }

@@ -1,5 +1,7 @@
 // Streams an archive through the decoder, and writes a repaired copy with its damage map.
 import cores
+import error
+import file_details
 import io
 import ./archive { Draft, Source, stripe_columns }
 import ./code { Code, Shard }
@@ -17,6 +19,21 @@ pub const max_windows_per_stripe = 1024
 // and the others can be read as far as `readable_end`.
 data Stripe { start: Size, end: Size, missing: List<Shard>, readable_end: Size }
   where start < end <= readable_end
+
+const failed_copy_advice: LogLine = "repair from the originals, or remove the map to go on anyway"
+
+// In a copy, the zeros that stand for unrepaired bytes look like real ones, and could outvote the
+// shards that are sound. Only its map shows that, so a link to nothing doesn't count as no map.
+pub fn refuse_failed_copy(folder: Path) {
+  path: Path = "{folder}/{damage_map.file_name}"
+  if file_details.metadata(path, follow: false) is none { return }
+
+  archive.open_regular_file(path).each_line(line => {
+    if damage_map.is_unrepaired(line) {
+      fail error.other("damage-map.tsv lists unrepaired damage: {failed_copy_advice}")
+    }
+  })
+}
 
 pub fn repair_archive(source: Source, window_columns: WindowColumns, out: Path) -> DamageMap {
   draft = Draft.create(out, source.manifest)

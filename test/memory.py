@@ -64,7 +64,7 @@ def long_map(shard_bytes):
     peak = peak_kb(0, "repair", "sound", "--out", "fixed", "--window", 1)
     assert map_line_count() == 2 * shard_bytes
     peaks = {"repair with a long map": peak}
-    peaks["check of its copy"] = peak_kb(0, "repair", "fixed", "--out", "checked")
+    peaks["check of its copy"] = peak_kb(0, "repair", "fixed", "--out", "checked", "--window", 1)
 
     with open("fixed/damage-map.tsv", "a") as lines:
         lines.write("unknown\t0\t1\t1\tunresolved\tunrepaired\n")
