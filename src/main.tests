@@ -1,4 +1,5 @@
 // These tests run the real main on a simulated machine.
+import file_details
 import json
 import random
 import server/scenarios {
@@ -455,6 +456,18 @@ test "a map that can't be read stops the run" with scenarios {
     write_file("sound/damage-map.tsv/inside", "")
     expect run_command("repair sound --out fixed")
       == trouble(`"sound/damage-map.tsv": it's a folder`)
+    expect not has_folder("fixed")
+  })
+}
+
+test "a shard that's a link out of the archive gets advice for its owner" with scenarios {
+  with_archive(10, () => {
+    write_file("disc", shard("sound", "data-002"))
+    remove_file("sound/data-002")
+    file_details.make_symlink("../disc", "sound/data-002")
+    expect run_command("repair sound --out fixed") == trouble(
+      "data-002 is a link that leads out of the archive: copy the file into the folder instead"
+    )
     expect not has_folder("fixed")
   })
 }
