@@ -41,8 +41,11 @@ columns of it shows wrong bytes. Missing bytes alone don't count, nor do columns
   its window. It still takes part in pooling, so it can add culprits, or leave pooling with no answer.
 - A shard with no file is missing, and a short one is missing from where it ends. A new window
   starts there. Bytes past a shard's proper size are left out of the copy, and mapped as surplus.
-- A shard that's there but can't be read stops the run, as does a link that leads out of the
-  archive's folder. Without that file, the shard is rebuilt as a missing one.
+- A shard that's there but can't be read stops the run. Without that file, it's rebuilt as missing.
+- A shard, archive.json or map that's a link out of the archive's folder stops the run with 2, and
+  the only message says to copy the file in. A link that stays inside is followed. An absolute one
+  only counts as inside if it begins with the folder's real path, or with the absolute path that was
+  given for it.
 - A damage-map.tsv that's there but can't be read stops `repair`, even if it's a link to nothing. A
   line's status is its sixth field, and lines that have none are passed over. `age` ignores the map.
 - An archive is refused if no shard has the size that archive.json implies, or if more shards share

@@ -4,10 +4,13 @@ import error
 import file_details
 import io
 import json { Json }
+import system
 import ./code { Code, Shard }
+import ./links
 import ./matrix { Matrix }
 
 const manifest_name = "archive.json"
+const link_advice: LogLine = "copy the file into the folder instead"
 
 // Shards are read and written about this many columns at a time, which is called a stripe.
 pub const stripe_columns = 1 << 16
@@ -47,13 +50,15 @@ pub type Source {
   }
 
 pub fn Source.open(folder: Path) -> Source {
-  manifest = json.decode<Manifest>(io.read("{folder}/{manifest_name}")) catch json.Error(problem) {
+  manifest = json.decode<Manifest>(
+    io.read(path_in(folder, manifest_name))
+  ) catch json.Error(problem) {
     fail error.other("archive.json isn't valid: {problem}")
   }
 
   var shards = List<io.File?>(), sizes = List<Size>()
   for shard in 0..manifest.code.shard_count() {
-    file = open_if_present("{folder}/{shard_name(manifest.code, shard)}")
+    file = open_if_present(path_in(folder, shard_name(manifest.code, shard)))
     sizes.push(if file is some(present) { present.size() } else { 0 })
     shards.push(file)
   }
@@ -73,6 +78,17 @@ pub fn Source.open(folder: Path) -> Source {
   }
 
   Source { manifest, sizes, shards }
+}
+
+// The path of one of an archive's files, which can't be a link to anywhere outside its folder.
+pub fn path_in(folder: Path, name: Str) -> Path {
+  if links.leads_outside(folder, name) {
+    fail error.other(
+      "{system.unquoted_line(name)} is a link that leads out of the archive: {link_advice}"
+    )
+  }
+
+  "{folder}/{name}"
 }
 
 fn open_if_present(path: Path) -> io.File? {

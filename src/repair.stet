@@ -25,7 +25,7 @@ const failed_copy_advice: LogLine = "repair from the originals, or remove the ma
 // In a copy, the zeros that stand for unrepaired bytes look like real ones, and could outvote the
 // shards that are sound. Only its map shows that, so a link to nothing doesn't count as no map.
 pub fn refuse_failed_copy(folder: Path) {
-  path: Path = "{folder}/{damage_map.file_name}"
+  path = archive.path_in(folder, damage_map.file_name)
   if file_details.metadata(path, follow: false) is none { return }
 
   archive.open_regular_file(path).each_line(line => {
