@@ -6,21 +6,29 @@ more than the number of parity shards. It's *lone* if no other column of its win
 parity columns of it shows wrong bytes. Missing bytes alone don't count, nor do columns of other
 windows.
 
+A column is *damaged* if it shows wrong bytes. A *stretch* is a run of neighboring columns that
+begins and ends with a damaged one, and has exactly 2 × parity damaged ones. It *agrees* if its own
+pooled equations have one solution, and all its columns then check.
+
 ## Open questions
-- **Should `age` refuse a copy from a failed repair too?** Only `repair` does. `age` leaves the map
-  out of its own copy, so `repair` takes that one for an original.
+None.
 
 ## Rules that must always hold
 1. My original shards are never overwritten.
 2. A column within the ordinary limit is put back exactly, however many discs the damage is
-   scattered over, unless its window is less certain and it isn't lone.
-3. Beyond that limit, I'm offered a repair only if the pooled equations have one solution and every
-   column then checks. Rule 2 comes first: where pooling fails, each column that looks within the
-   limit is still repaired, and since some may only look so, those changes are labeled doubtful.
+   scattered over, unless it's labeled less certain and isn't lone.
+3. Beyond that limit, I'm offered a repair only if the pooled equations of a window or a stretch
+   have one solution, and all of its columns then check. Rule 2 comes first: where pooling fails,
+   each column that looks within the limit is still repaired, and since some may only look so, those
+   changes are labeled doubtful, or less certain after a search.
 4. Such a repair is always labeled as less certain.
 5. The damage map accounts for every byte that was changed, and every column that still fails.
 6. A larger archive takes no more memory.
 7. A copy whose map lists unrepaired damage is never reported as sound or repaired.
+8. The search never leaves a column unresolved that `--whole-windows` would resolve, and never
+   labels one `repaired`.
+9. It gives a column other bytes than `--whole-windows` would only if they're an agreeing stretch's
+   answer, and labels them less certain.
 
 ## Other rules
 - An archive is in the program's own format, and has at most 255 shards. The field's polynomial is
@@ -35,6 +43,18 @@ windows.
   looks within the limit. That gets its own answer, which is labeled less certain like the rest of
   its window. It still takes part in pooling, so it can add culprits, or leave pooling with no
   answer.
+- A window that would be left with unresolved columns is searched, unless too many shards are
+  missing or `--whole-windows` is given. Its stretches overlap, and may reach into the columns that
+  it's pooled with, where the shards that it lacks count as missing too. Only the window is changed.
+- In a search, a column that looks within the limit keeps its own answer if it's lone, or if no
+  agreeing stretch has columns on both sides of it. Any other takes, from the agreeing stretches
+  that hold it, the answer that changes the fewest of its bytes, not counting missing ones. If
+  there's none, or different answers tie, it gets its own answer or stays unresolved.
+- A column is *confirmed* if it ends with the answer of an agreeing stretch that holds it. It's then
+  less certain, missing bytes included, and so is all of a searched window with no unresolved column
+  left. No `doubtful` or `unrepaired` line spans a confirmed column.
+- At 10 + 6, the search may make a repair take at most five times as long, for five bad discs and
+  500 stray bits in 2,097,152 columns, and for seven wholly wrong discs.
 - A shard with no file is missing, and a short one is missing from where it ends. A new window
   starts there. Bytes past a shard's proper size are left out of the copy, and mapped as surplus.
 - A shard that's there but can't be read stops the run. Without that file, it's rebuilt as missing.
@@ -42,8 +62,9 @@ windows.
   the only message says to copy the file in. A link that stays inside is followed. An absolute one
   only counts as inside if it begins with the folder's real path, or with the absolute path that was
   given for it.
-- A damage-map.tsv that's there but can't be read stops `repair`, even if it's a link to nothing. A
-  line's status is its sixth field, and lines that have none are passed over. `age` ignores the map.
+- A damage-map.tsv that has an `unrepaired` line, or is there but can't be read, stops `repair` and
+  `age`, even if it's a link to nothing. A line's status is its sixth field, and lines that have
+  none are passed over.
 - An archive is refused if no shard has the size that archive.json implies, or if more shards share
   one longer size, as when most were padded. Missing and empty shards don't count against that size.
 - The repaired copy has every shard, even the sound ones. It can't be inside the archive.
