@@ -62,7 +62,9 @@ EncodeOptions is cli.Cli {
 
 fn open_to_copy(folder: Path, out: Path) -> Source {
   if io.is_within(out, folder) { fail error.other("--out has to be outside the archive") }
-  Source.open(folder)
+  source = Source.open(folder)
+  repair.refuse_failed_copy(folder)
+  source
 }
 
 // The exit code and the last line of a repair, which go by its worst window.
@@ -84,7 +86,6 @@ fn conclusion(map: DamageMap) -> (u8, Text) {
 
 fn run_repair(folder: Path, options: RepairOptions) -> u8 {
   source = open_to_copy(folder, options.out.path())
-  repair.refuse_failed_copy(folder)
   map = repair.repair_archive(source, options.window, options.out.path())
   (exit_code, last_line) = conclusion(map)
   Console.print(map.summary() + last_line)

@@ -381,11 +381,13 @@ test "with more missing than that, they're zeros and the rest is copied" with sc
 }
 
 fn expect_refused_as_failed_copy(folder: Str) {
-  expect run_command("repair {folder} --out refused") == trouble(
-    "damage-map.tsv lists unrepaired damage: "
-      + "repair from the originals, or remove the map to go on anyway"
-  )
-  expect not has_folder("refused")
+  for command in ["repair {folder}", "age {folder} data-000"] {
+    expect run_command("{command} --out refused") == trouble(
+      "damage-map.tsv lists unrepaired damage: "
+        + "repair from the originals, or remove the map to go on anyway"
+    )
+    expect not has_folder("refused")
+  }
 }
 
 fn has_folder(name: Str) -> Bool {
@@ -408,6 +410,7 @@ test "a copy that couldn't be repaired is refused, until its map is removed" wit
     expect_refused_as_failed_copy("fixed")
     remove_file("fixed/damage-map.tsv")
     expect run_command("repair fixed --out again").exit_code == 0 and has_folder("again")
+    age("fixed data-000 --out older")
   })
 }
 
@@ -438,6 +441,7 @@ test "any line that's unrepaired gets a copy refused, and no other line matters"
     } else {
       expect run_command("repair aged --out fixed") == without_map
       expect shards("fixed") == shards("sound")
+      age("aged data-000 --out older")
     }
   })
 }
@@ -452,10 +456,10 @@ test "whatever fails while its map is read, a failed copy isn't repaired" with s
 }
 
 test "a map that can't be read stops the run" with scenarios {
+  command = each("repair sound", "age sound data-000")
   with_archive(10, () => {
     write_file("sound/damage-map.tsv/inside", "")
-    expect run_command("repair sound --out fixed")
-      == trouble(`"sound/damage-map.tsv": it's a folder`)
+    expect run_command("{command} --out fixed") == trouble(`"sound/damage-map.tsv": it's a folder`)
     expect not has_folder("fixed")
   })
 }

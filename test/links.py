@@ -71,7 +71,6 @@ assert run("encode", "scans", "--out", "plain", "--data", "2", "--parity", "2")[
 assert run("repair", "plain", "--out", "sound")[0] == 0
 os.symlink("discs", "alias")
 for _ in range(25):
-    for name in ["data-000", "parity-001", "archive.json"]:
+    for name in ["data-000", "parity-001", "archive.json", "damage-map.tsv"]:
         check(name, ["repair"])
         check(name, ["age", "data-001"])
-    check("damage-map.tsv", ["repair"])
