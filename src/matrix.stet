@@ -81,6 +81,12 @@ pub inline fn Matrix.set_row(edit self, row: Size, bytes: [u8]) {
   @row(row).copy_from(bytes)
 }
 
+pub fn Matrix.set_column(edit self, index: Size, bytes: [u8]) {
+  require index < @width, bytes.size == @height
+
+  for row, byte in bytes { @set(row, index, byte) }
+}
+
 // Returns a copy of the columns from `start` up to `end`.
 pub fn Matrix.columns(self, start: Size, end: Size) -> Matrix {
   require start <= end <= @width

@@ -333,7 +333,7 @@ fn repair_together(
   claim spares_lone_columns(checks, found, result.shards)
 
   var shards = rebuild(checks, found, culprits, :less_certain).shards
-  lone = lone_columns(damaged, 2 * checks.code.parity_shards)
+  lone = lone_columns(checks, damaged)
   prove every c in 0..found.width {
     lone.has(c) == (damaged.has(c) and stands_alone(checks, found, c))
   } by {
@@ -370,14 +370,18 @@ proof fn apart_means_lone(checks: Checks, found: Matrix, damaged: [Size], column
   }
 }
 
-// Returns the damaged columns that have no other within `reach` of them.
-fn lone_columns(damaged: [Size], reach: Size) -> List<Size> {
+// Returns those of a window's damaged columns that are lone.
+pub fn lone_columns(checks: Checks, damaged: [Size]) -> List<Size> {
   proved require is_rising(damaged)
-  claim every column in result { damaged.has(column) and is_apart(damaged, reach, column) }
-  claim every column in damaged {
-    if is_apart(damaged, reach, column) { result.has(column) }
+  claim every column in result {
+    damaged.has(column) and is_apart(damaged, 2 * checks.code.parity_shards, column)
   }
 
+  claim every column in damaged {
+    if is_apart(damaged, 2 * checks.code.parity_shards, column) { result.has(column) }
+  }
+
+  reach = 2 * checks.code.parity_shards
   var lone = List<Size>()
   for index, column in damaged {
     if index > 0 and column - damaged[index - 1] <= reach { continue }
