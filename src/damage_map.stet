@@ -33,7 +33,7 @@ claim every fault: Fault {
 // The fault is at `count` of the offsets from `start` up to `end`, including the first and last.
 data Entry { fault: Fault, start: Size, end: Size, count: Size }
 
-// One window, or a run of them that have the same faults and verdict.
+// One window or a part of one, or a run of those that have the same faults and verdict.
 pub type Region { start: Size, end: Size, pub readonly verdict: Verdict, entries: List<Entry> }
   claim @start <= @end
   claim every entry in @entries { @start <= entry.start <= entry.end <= @end }
@@ -97,7 +97,7 @@ spec fn is_before(fault: Fault, end: Int) -> Bool {
   fault is :wrong(shard) | :missing(shard) and shard < end
 }
 
-// Describes the window that begins at `start`. It goes by the bytes themselves, and not by what the
+// Describes the columns that begin at `start`. It goes by the bytes themselves, and not by what the
 // decoder says that it did, so no change can go unreported.
 pub fn Region.of_repair(start: Size, missing: [Shard], found: Matrix, repair: Repair) -> Region {
   proved require repair.shards.has_shape_of(found) and found.height <= max_shards

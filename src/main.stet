@@ -37,6 +37,7 @@ type ShardNames = List<Text> where it.size > 0
 data RepairOptions {
   out: cli.File,                        // the new folder for the repaired copy
   window: repair.WindowColumns = 4096,  // how many columns to decode together
+  whole_windows: Bool,                  // don't search a window for the edges of its bursts
 }
 
 data EncodeOptions {
@@ -86,7 +87,8 @@ fn conclusion(map: DamageMap) -> (u8, Text) {
 
 fn run_repair(folder: Path, options: RepairOptions) -> u8 {
   source = open_to_copy(folder, options.out.path())
-  map = repair.repair_archive(source, options.window, options.out.path())
+  may_search = not options.whole_windows
+  map = repair.repair_archive(source, options.window, may_search, options.out.path())
   (exit_code, last_line) = conclusion(map)
   Console.print(map.summary() + last_line)
   exit_code

@@ -8,7 +8,7 @@ import server/scenarios {
 }
 import ./archive { Manifest }
 import ./run_model { Archive, Outcome }
-import ./samples { shuffled_shards, sound_shards }
+import ./samples { shuffled_shards, sound_shards, spoil_column }
 import ./matrix { Matrix }
 
 const names: List<Text> = [
@@ -629,7 +629,16 @@ fn any_archive(lead: Size, edit rng: random.Rng) -> Archive {
 
 fn any_window(edit rng: random.Rng) -> Int { [1, 2, 3, 5, 8, 4096][rng.below(6)] }
 
-fn expect_as_modeled(archive: Archive, window: Int) {
+// Checks a run with the search and one without, and returns the model's windows from both.
+fn expect_as_modeled(archive: Archive, window: Int) -> List<run_model.Window> {
+  searched = archive.windows(window, may_search: true)
+  whole = archive.windows(window, may_search: false)
+  expect_outcome(archive, "--window {window}", archive.report(searched))
+  expect_outcome(archive, "--window {window} --whole-windows", archive.report(whole))
+  if archive.is_refused() { [] } else { searched + whole }
+}
+
+fn expect_outcome(archive: Archive, options: Str, expected: Outcome) {
   data_shards = archive.files.size - archive.parity
   code = Code { data_shards, parity_shards: archive.parity }
   manifest = json.encode(Manifest { code, content_bytes: data_shards * archive.shard_bytes })
@@ -639,12 +648,12 @@ fn expect_as_modeled(archive: Archive, window: Int) {
       if not file.is_empty() { write_file("aged/{shard_names[index]}", file) }
     }
 
-    exit_code = run_command("repair aged --out fixed --window {window}").exit_code
+    exit_code = run_command("repair aged --out fixed {options}").exit_code
     if archive.is_refused() {
       expect exit_code == 2 and read_file("fixed/damage-map.tsv") is none
     } else {
       copies = shard_names.map(name => shard("fixed", name))
-      expect Outcome { exit_code, shards: copies, map_lines: map_lines() } == archive.repair(window)
+      expect Outcome { exit_code, shards: copies, map_lines: map_lines() } == expected
 
       // A second run says that the copy is sound just if the first left no damage in it.
       if exit_code == 1 {
@@ -661,14 +670,14 @@ fn expect_as_modeled(archive: Archive, window: Int) {
 
 test "a whole run's copy, map and exit code are the model's" (seed: u32) with scenarios {
   var rng = random.new(seed)
-  expect_as_modeled(any_archive(0, edit rng), any_window(edit rng))
+  _ = expect_as_modeled(any_archive(0, edit rng), any_window(edit rng))
 }
 
 test "they're the model's across the edge of a stripe too" (seed: u32) with scenarios {
   var rng = random.new(seed)
   window = 1 + rng.below(2)
   lead = repair.max_windows_per_stripe * window - rng.below(12)
-  expect_as_modeled(any_archive(lead, edit rng), window)
+  _ = expect_as_modeled(any_archive(lead, edit rng), window)
 }
 
 // Generated seeds could all be dull without anyone noticing.
@@ -677,8 +686,7 @@ test "they're the model's for every status, and for pooling with neighbors" with
   var rng = random.new(1), windows = List<run_model.Window>()
   for _ in 0..300 {
     (archive, window) = (any_archive(0, edit rng), any_window(edit rng))
-    expect_as_modeled(archive, window)
-    if not archive.is_refused() { windows += archive.windows(window) }
+    windows += expect_as_modeled(archive, window)
   }
 
   for status in ["repaired", "less-certain", "unchecked", "doubtful", "unrepaired"] {
@@ -723,11 +731,77 @@ test "they're the model's wherever light damage falls beside a burst" with scena
   var rng = random.new(1), windows = List<run_model.Window>()
   for _ in 0..100 {
     (archive, window) = (archive_with_decoys(edit rng), [13, 20, 4096][rng.below(3)])
-    expect_as_modeled(archive, window)
-    windows += archive.windows(window)
+    windows += expect_as_modeled(archive, window).filter(modeled => not modeled.is_searched)
   }
 
   expect windows.any(window => not window.lone.is_empty() and not window.overruled.is_empty())
   expect windows.any(window => not window.lone.is_empty() and not window.missing.is_empty())
   expect windows.any(window => not window.lone.is_empty() and window.start > 0)
+}
+
+// Makes an archive with bursts that follow closely on each other or overlap, and with stray bytes
+// and decoys among them.
+fn archive_to_search(edit rng: random.Rng) -> Archive {
+  code = Code { data_shards: rng.between(1, 2), parity_shards: rng.between(2, 5) }
+  (parity, size) = (code.parity_shards, 50)
+  sound = sound_shards(code, size, edit rng)
+  var files = List.filled_by(code.shard_count(), shard => copy sound.row(shard))
+  short = shuffled_shards(code, edit rng)[..Int(parity > 2 and rng.chance(0.4))]
+  var start = rng.below(4)
+  while start < size {
+    order = short + shuffled_shards(code, edit rng).filter(shard => not short.has(shard))
+    end = min(start + rng.between(2 * parity - 1, 6 * parity), size)
+    var columns = sound.columns(start, end)
+    for at in 0..columns.width {
+      spoil_column(edit columns, order[..parity - 1], at, edit rng)
+    }
+
+    // A gap with room for a lone column.
+    middle = columns.width / 2
+    if rng.chance(0.5) and middle > 2 * parity {
+      (first, last) = (middle - 2 * parity, min(middle + 2 * parity + 1, columns.width))
+      columns.set_columns(first, sound.columns(start + first, start + last))
+    }
+
+    for at in [0, middle, columns.width - 1].filter(_ => rng.chance(0.4)) {
+      // This sound column is zero but for the burst's shards and two others. So with those two
+      // wrong, the burst has an answer for it, and the next burst may have another.
+      var decoy = Matrix.zeros(code.shard_count(), 1)
+      decoy.row(order[parity])[0] = u8(1 + rng.below(255))
+      code.rebuild(edit decoy, order[..parity])
+      if rng.chance(0.7) { columns.set_column(at, sound.column(start + at)) }
+      for shard in order[parity - 1..parity + 1] { columns.row(shard)[at] ^= decoy.row(shard)[0] }
+    }
+
+    for shard, edit file in files {
+      for at in start..end {
+        file[at] ^= columns.row(shard)[at - start] ^ sound.row(shard)[at]
+      }
+    }
+
+    start = if end < size { end - 1 + rng.below(3) } else { size }
+  }
+
+  for _ in 0..rng.below(3) { files[rng.below(files.size)][rng.below(size)] ^= 1 }
+  for shard in short { files[shard].truncate(rng.below(2) * rng.below(size)) }
+  Archive { parity, shard_bytes: size, files }
+}
+
+test "they're the model's wherever bursts meet" with scenarios {
+  set_time_limit(120s)
+  var rng = random.new(1), windows = List<run_model.Window>()
+  for _ in 0..150 {
+    (archive, window) = (archive_to_search(edit rng), [3, 16, 30, 4096, 4096][rng.below(5)])
+    windows += expect_as_modeled(archive, window).filter(modeled => modeled.is_searched)
+  }
+
+  for status in ["less-certain", "doubtful"] {
+    confirming =
+      windows.filter(window => window.status == status and not window.confirmed.is_empty())
+    expect confirming.any(window => not window.missing.is_empty() and window.start > 0)
+    expect confirming.any(window => not window.overruled.is_empty())
+  }
+
+  expect windows.any(window => not window.lone.is_empty())
+  expect windows.any(window => not window.tied.is_empty())
 }

@@ -8,11 +8,12 @@ import ./code { Code, Shard }
 import ./damage_map { DamageMap, Region }
 import ./matrix { Matrix }
 import ./parity { is_among }
+import ./search { Search }
 import ./window
 
 pub type WindowColumns = Size where it >= 1, "has to be at least 1"
 
-// Each window may have a region, and a stripe's regions wait in memory until its turn in the map.
+// Each window may have regions, and a stripe's regions wait in memory until its turn in the map.
 pub const max_windows_per_stripe = 1024
 
 // The columns that one core reads, repairs and writes at a time. They all lack the same shards,
@@ -35,14 +36,19 @@ pub fn refuse_failed_copy(folder: Path) {
   })
 }
 
-pub fn repair_archive(source: Source, window_columns: WindowColumns, out: Path) -> DamageMap {
+pub fn repair_archive(
+  source: Source,
+  window_columns: WindowColumns,
+  may_search: Bool,
+  out: Path,
+) -> DamageMap {
   draft = Draft.create(out, source.manifest)
   var map_file = cores.fold_stream(
     Size(0),
     (edit offset) => next_stripe(source, window_columns, edit offset),
     :in_order,
     MapFile.create(draft, source.manifest.code),
-    stripe => repair_stripe(source, stripe, window_columns, draft),
+    stripe => repair_stripe(source, stripe, window_columns, may_search, draft),
     (edit file, take regions) => {
       for region in take regions { file.add(region) }
     },
@@ -169,6 +175,7 @@ fn repair_stripe(
   source: Source,
   stripe: Stripe,
   window_columns: WindowColumns,
+  may_search: Bool,
   draft: Draft,
 ) -> List<Region> {
   // It writes the stripe once, and its regions account for every column, from read to write.
@@ -193,7 +200,8 @@ fn repair_stripe(
   code = source.manifest.code
   read_start = max(stripe.start - margin_of(code), 0)
   original = source.read(read_start, min(stripe.end + margin_of(code), stripe.readable_end))
-  (repaired, regions) = repair_windows(code, stripe, original, read_start, window_columns)
+  (repaired, regions) =
+    repair_windows(code, stripe, original, read_start, window_columns, may_search)
   draft.write(stripe.start, repaired)
   regions
 }
@@ -207,6 +215,7 @@ fn repair_windows(
   original: Matrix,
   read_start: Size,
   window_columns: WindowColumns,
+  may_search: Bool,
 ) -> (Matrix, List<Region>) {
   proved require original.height == code.shard_count()
   proved require read_start <= stripe.start and stripe.end <= read_start + original.width
@@ -250,15 +259,22 @@ fn repair_windows(
         == code.is_lone(found, stripe.missing, 0, found.width, stripe_start + column - start)
     }
 
+    (wider_start, wider_end) = (max(start - margin, 0), min(end + margin, original.width))
     repair = if checks is some(remaining) {
-      (wider_start, wider_end) = (max(start - margin, 0), min(end + margin, original.width))
       window.repair(remaining, found, () => original.columns(wider_start, wider_end)) else continue
     } else {
       window.give_up(found)
     }
 
-    repaired.set_columns(start - stripe_start, repair.shards)
-    regions.push(region_of(code, read_start + start, stripe.missing, found, repair))
+    if may_search and repair.verdict is :doubtful and checks is some(remaining) {
+      wider = original.columns(wider_start, wider_end)
+      searched = search.repair(remaining, found, repair, wider, start - wider_start)
+      repaired.set_columns(start - stripe_start, searched.shards)
+      regions.append(regions_of(read_start + start, stripe.missing, found, searched))
+    } else {
+      repaired.set_columns(start - stripe_start, repair.shards)
+      regions.push(region_of(code, read_start + start, stripe.missing, found, repair))
+    }
   }
 
   (repaired, regions)
@@ -287,6 +303,19 @@ inline fn region_of(
   }
 
   Region.of_repair(start, missing, found, repair)
+}
+
+// Each run of one verdict gets its own region, so that no doubtful line spans a confirmed column.
+fn regions_of(start: Size, missing: [Shard], found: Matrix, searched: Search) -> List<Region> {
+  var regions = List<Region>(), done: Size = 0
+  while done < found.width {
+    part = searched.part_from(done)
+    end = done + part.shards.width
+    regions.push(Region.of_repair(start + done, missing, found.columns(done, end), part))
+    done = end
+  }
+
+  regions
 }
 
 type MapFile { map: DamageMap, file: io.File, size: Size = 0 }

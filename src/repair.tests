@@ -2,10 +2,10 @@ import random
 import ./ordinary
 import ./samples { checks_of, shuffled_shards, sound_shards, spoil_column }
 
-// Repairs all of the columns as one stripe, with no shard missing.
+// Repairs all of the columns as one stripe, with no shard missing, and no search to fall back on.
 fn repaired_in_windows(code: Code, found: Matrix, window_columns: WindowColumns) -> Matrix {
   stripe = Stripe { start: 0, end: found.width, missing: [], readable_end: found.width }
-  repair_windows(code, stripe, found, 0, window_columns).0
+  repair_windows(code, stripe, found, 0, window_columns, may_search: false).0
 }
 
 // Without their neighbors, the last two columns look like zeros with four wrong parity shards.

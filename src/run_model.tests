@@ -18,7 +18,15 @@ pub data Window {
   // The light columns whose own answer isn't the pooled one, by whether they kept it.
   lone: List<Int> = [],
   overruled: List<Int> = [],
+
+  // What a search did, if there was one.
+  is_searched: Bool = false,
+  confirmed: List<Int> = [],
+  tied: List<Int> = [],
 }
+
+// One that agrees. Its columns are those from `first` to `last`, inclusive.
+data Stretch { first: Int, last: Int, culprits: List<Int> }
 
 data Finding { shard: Text, fault: Text, status: Text, offsets: List<Int> }
 
@@ -33,13 +41,15 @@ fn Archive.columns(self, start: Int, end: Int) -> List<List<u8>> {
 
 fn numbers(start: Int, end: Int) -> List<Int> { List.filled_by(end - start, i => start + i) }
 
-pub fn Archive.windows(self, width: Int) -> List<Window> {
+pub fn Archive.windows(self, width: Int, may_search: Bool) -> List<Window> {
   var windows = List<Window>(), start = 0
   while start < @shard_bytes {
     ends = @files.map(file => Int(file.size)).filter(size => size > start) + [@shard_bytes]
     next_cut = ends.sorted()[0]
     end = min(start + width, next_cut)
-    windows.push(@decode(start, end, next_cut))
+    whole = @decode(start, end, next_cut)
+    is_searched = may_search and not whole.unresolved.is_empty() and whole.missing.size <= @parity
+    windows.push(if is_searched { @search(whole, next_cut) } else { whole })
     start = end
   }
 
@@ -84,26 +94,89 @@ fn Archive.decode(self, start: Int, end: Int, next_cut: Int) -> Window {
   Window { start, missing, status: "less-certain", columns, used_margins, lone, overruled }
 }
 
+fn Archive.agreeing_stretches(self, start: Int, end: Int, missing: [Int]) -> List<Stretch> {
+  damaged = numbers(start, end)
+    .filter(at => smallest_explanations(@columns(at, at + 1), @parity, missing) != [[]])
+  var stretches = List<Stretch>()
+  for first in damaged {
+    for last in damaged {
+      if damaged.count(at => first <= at <= last) != 2 * @parity { continue }
+      culprits = pooled_answer(@columns(first, last + 1), @parity, missing) else continue
+      stretches.push(Stretch { first, last, culprits })
+    }
+  }
+
+  stretches
+}
+
+fn Archive.search(self, whole: Window, next_cut: Int) -> Window {
+  (start, end, missing) = (whole.start, whole.start + whole.columns.size, whole.missing)
+  found = @columns(start, end)
+  stretches =
+    @agreeing_stretches(max(start - 2 * @parity, 0), min(end + 2 * @parity, next_cut), missing)
+  var window = Window { ..whole, is_searched: true }
+  for index, column in found {
+    at = start + index
+    holding = stretches.filter(stretch => stretch.first <= at <= stretch.last)
+    answers = Set.of(holding.map(stretch => stretch.culprits + missing))
+      .map(unknown => mended(unknown, column, @parity))
+    fewest = answers.filter(answer => answers.all(other => {
+      change_count(column, answer, missing) <= change_count(column, other, missing)
+    }))
+
+    is_light = not whole.unresolved.has(at)
+    is_inside = holding.any(stretch => stretch.first < at < stretch.last)
+    if is_light and (not is_inside or @is_lone(found, missing, index)) {
+      if is_inside and not answers.has(whole.columns[index]) { window.lone.push(at) }
+    } else if Set.of(fewest).size == 1 {
+      if is_light and fewest[0] != whole.columns[index] { window.overruled.push(at) }
+      window.columns[index] = fewest[0]
+      window.unresolved.retain(other => other != at)
+    } else if not fewest.is_empty() {
+      window.tied.push(at)
+    }
+
+    if answers.has(window.columns[index]) { window.confirmed.push(at) }
+  }
+
+  if window.unresolved.is_empty() { window.status = "less-certain" }
+  window
+}
+
+fn change_count(before: [u8], after: [u8], missing: [Int]) -> Int {
+  numbers(0, before.size).count(shard => before[shard] != after[shard] and not missing.has(shard))
+}
+
+fn Window.status_at(self, at: Int) -> Text {
+  if @confirmed.has(at) { "less-certain" } else { @status }
+}
+
 fn Archive.is_lone(self, found: [List<u8>], missing: [Int], index: Int) -> Bool {
   numbers(0, found.size)
     .filter(other => 1 <= (other - index).abs() <= 2 * @parity)
     .all(other => smallest_explanations([found[other]], @parity, missing) == [[]])
 }
 
-fn Archive.findings_in(self, window: Window) -> List<Finding> {
-  offsets = numbers(window.start, window.start + window.columns.size)
+// Returns the findings of each run of the window's columns that have the same status.
+fn Archive.findings_by_run(self, window: Window) -> List<List<Finding>> {
+  numbers(window.start, window.start + window.columns.size)
+    .chunks_by(at => window.status_at(at))
+    .map(offsets => @findings_in(window, offsets))
+}
+
+fn Archive.findings_in(self, window: Window, offsets: [Int]) -> List<Finding> {
   var findings = List<Finding>()
   for shard, file in @files {
     is_missing = window.missing.has(shard)
     findings.push(Finding {
       shard: @name_of(shard),
       fault: if is_missing { "missing" } else { "wrong" },
-      status: window.status,
+      status: window.status_at(offsets[0]),
       offsets: offsets.filter(at => file.get(at) != window.columns[at - window.start][shard]),
     })
   }
 
-  unresolved = window.unresolved
+  unresolved = window.unresolved.filter(at => offsets.has(at))
   findings.push(Finding {
     shard: "unknown",
     fault: "unresolved",
@@ -120,15 +193,11 @@ pub fn Archive.is_refused(self) -> Bool {
   tally.any((size, count) => size > @shard_bytes and count > tally[@shard_bytes])
 }
 
-pub fn Archive.repair(self, width: Int) -> Outcome {
-  windows = @windows(width)
-
-  // Neighboring windows share their lines if those differ only in their offsets.
+pub fn Archive.report(self, windows: [Window]) -> Outcome {
+  // Neighboring runs share their lines if those differ only in their offsets.
   var findings = List<Finding>()
-  by_window = windows.map(window => @findings_in(window))
-  for run in by_window.chunks_by(
-    found => found.map(one => "{one.shard} {one.fault} {one.status}")
-  ) {
+  by_run = windows.flat_map(window => @findings_by_run(window))
+  for run in by_run.chunks_by(found => found.map(one => "{one.shard} {one.fault} {one.status}")) {
     for index, first in run[0] {
       findings.push(Finding { ..first, offsets: run.flat_map(found => found[index].offsets) })
     }
