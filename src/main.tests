@@ -326,6 +326,178 @@ test "a column is lone among missing bytes, and its own answer rebuilds them" wi
   ]))
 }
 
+fn unrepaired(summary: [Str]) -> CommandResult {
+  lines = summary.map(line => "{line}\n").join("")
+  CommandResult { exit_code: 1, stdout: lines + "Some damage couldn't be repaired.\n" }
+}
+
+// Expects a copy that has one of these letters all through each shard, but for these runs of
+// columns. Those have to be as they were found, and each has to have its own line in the map.
+fn expect_mended_but_for(runs: [(Int, Int)], letters: Str) {
+  code = Code { data_shards: 2, parity_shards: letters.size - 2 }
+  size = shard("aged", "data-001").size
+  for index, letter in letters.bytes {
+    name = archive.shard_name(code, index)
+    found = read_file_bytes("aged/{name}") else List.filled(size, u8(0))
+    var expected = List.filled(size, letter)
+    for (start, end) in runs { expected[start..end].copy_from(found[start..end]) }
+    expect shard("fixed", name) == expected
+  }
+
+  expect map_lines().filter(line => line.starts_with("unknown"))
+    == runs.map(((start, end)) => "unknown {start} {end} {end - start} unresolved unrepaired")
+}
+
+test "two bursts in one window are both repaired, unless the search is off" with scenarios {
+  contents = [
+    "^^;a:Ii(^xZZZZZZZZZZ",
+    "lf:u/5}qx7eeeeeeeeee",
+    "`pfs^.vVstKKKKKKKKKK",
+    "0000000000$*B`pAd-00",
+    "----------h'qM=v#_--",
+    "iiiiiiiiii+;&[fHyxii",
+  ]
+
+  with_shards(contents, () => {
+    expect_mended_to("ZeK0-i", [
+      "data-000: 10 wrong bytes",
+      "data-001: 10 wrong bytes",
+      "parity-000: 10 wrong bytes",
+      "parity-001: 8 wrong bytes",
+      "parity-002: 8 wrong bytes",
+      "parity-003: 8 wrong bytes",
+    ])
+
+    expect run_command("repair aged --out whole --whole-windows")
+      == unrepaired(["unknown: 18 unresolved columns, unrepaired"])
+  })
+}
+
+test "stray bytes in a burst cost their own columns, and the copy is refused" with scenarios {
+  contents = [
+    "F-@&0H%>aBuEJWB*9;;wR#I:w(]sT.ZZZ",
+    "WCf+VT|=S$<NM2/_|]3TtE%Un5DM,=eee",
+    "kLGm0+#)Vq\{.$4$clfY1_p=r/>$H,oKKK",
+    "000000000S00000000000000000000000",
+    "--------------------------------v",
+    "iiiiiiiiiiiiiiiiiiii3iiiiiiiiiiii",
+  ]
+
+  with_shards(contents, () => {
+    expect run_command("repair aged --out fixed") == unrepaired([
+      "data-000: 28 wrong bytes, less-certain",
+      "data-001: 28 wrong bytes, less-certain",
+      "parity-000: 28 wrong bytes, less-certain",
+      "parity-002: 1 wrong byte, doubtful",
+      "unknown: 2 unresolved columns, unrepaired",
+    ])
+
+    expect_mended_but_for([(9, 10), (20, 21)], "ZeK0-i")
+    expect_refused_as_failed_copy("fixed")
+  })
+}
+
+test "a stretch reaches into the window before, and a shorter burst is missed" with scenarios {
+  contents = [
+    "ZZZZZZZZZZp4u@;kT-0ZZZZZZZZZZZZZ",
+    "eeeeeeeeeeaT6s7<aX0eeeeeeeeeeeee",
+    "KKKKKKKKKKn:JBu|r)'KKKKKKKKKKKKK",
+    "0000000000000000000fVqg4ls000000",
+    "-------------------DDc:Ax,------",
+    "iiiiiiiiiiiiiiiiiiiAXH+asFiiiiii",
+  ]
+
+  with_shards(contents, () => {
+    expect run_command("repair aged --out fixed --window 16") == unrepaired([
+      "data-000: 9 wrong bytes, less-certain",
+      "data-001: 9 wrong bytes, less-certain",
+      "parity-000: 9 wrong bytes, less-certain",
+      "unknown: 7 unresolved columns, unrepaired",
+    ])
+
+    expect_mended_but_for([(19, 26)], "ZeK0-i")
+  })
+}
+
+test "a light column at the end of a burst keeps its own answer" with scenarios {
+  contents = [
+    "wIqM$SlqZZZZZZZZZZZZ",
+    "*xBuJ0n<eeeeeeeeeeee",
+    "'N`zW):jKKKKKKKKKKKK",
+    "00000000500tY||~pCNC",
+    "-----------Iwt>^/s6>",
+    "iiiiiiii;iirR7~Xk4#4",
+  ]
+
+  with_shards(contents, () => expect_mended_to("ZeK0-i", [
+    "data-000: 8 wrong bytes",
+    "data-001: 8 wrong bytes",
+    "parity-000: 8 wrong bytes",
+    "parity-001: 10 wrong bytes",
+    "parity-002: 9 wrong bytes",
+    "parity-003: 10 wrong bytes",
+  ]))
+}
+
+test "where two bursts' answers tie, the column stays unresolved" with scenarios {
+  contents = [
+    "ZZZZZZZZZqew_Yiz'ZZZZZZZZ",
+    "eeeeeeeee8qvlyXWXeeeeeeee",
+    "KKKKKKKKKviO\{m#P>KKKKKKKK",
+    "$N}~_UY.V00000000aqC+4HGL",
+    "fHqT1hABU----------------",
+    "L9Y;D9tt`iiiiiiiic'K'\{>PN",
+  ]
+
+  with_shards(contents, () => {
+    expect run_command("repair aged --out fixed") == unrepaired([
+      "data-000: 8 wrong bytes, less-certain",
+      "data-001: 8 wrong bytes, less-certain",
+      "parity-000: 8 wrong bytes, less-certain",
+      "parity-001: 16 wrong bytes, less-certain",
+      "parity-002: 8 wrong bytes, less-certain",
+      "parity-003: 16 wrong bytes, less-certain",
+      "unknown: 1 unresolved column, unrepaired",
+    ])
+
+    expect_mended_but_for([(8, 9)], "ZeK0-i")
+  })
+}
+
+test "missing bytes are less certain in confirmed columns, and else doubtful" with scenarios {
+  contents = [
+    "",
+    "nnJ#%RUnnns|6WIlnnnnnnnnnn",
+    "KK}RZ|QKKKwN&QQuKKKKKKKKKK",
+    "AA2#vtIAAAXML?vAAAAAAAAAAA",
+    "uuuuuuuuuuuuuuu9(hD,tpgCDR",
+    "444444444444444M6L|l_\{Vltr",
+    "rrrrrrrrrrrrrrrr^Hycz}fh3O",
+  ]
+
+  with_shards(contents, () => {
+    expect run_command("repair aged --out fixed") == unrepaired([
+      "data-000: 23 missing bytes, less-certain",
+      "data-000: 3 missing bytes, doubtful",
+      "data-001: 10 wrong bytes, less-certain",
+      "parity-000: 10 wrong bytes, less-certain",
+      "parity-001: 10 wrong bytes, less-certain",
+      "parity-002: 10 wrong bytes, less-certain",
+      "parity-003: 10 wrong bytes, less-certain",
+      "parity-004: 10 wrong bytes, less-certain",
+      "unknown: 1 unresolved column, unrepaired",
+    ])
+
+    expect_mended_but_for([(15, 16)], "WnKAu4r")
+    expect map_lines().filter(line => line.starts_with("data-000")) == [
+      "data-000 0 2 2 missing doubtful",
+      "data-000 2 15 13 missing less-certain",
+      "data-000 15 16 1 missing doubtful",
+      "data-000 16 26 10 missing less-certain",
+    ]
+  })
+}
+
 test "hopeless damage is left alone and mapped, and doesn't stop other repairs" with scenarios {
   with_archive(100, () => {
     age("sound data-000 data-001 data-002 data-003 --length 20 --out heavy")
