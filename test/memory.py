@@ -34,9 +34,10 @@ def encode_zeros(shard_bytes):
     return peak_kb(0, "encode", "scans", "--out", "sound")
 
 
-def map_line_count():
+def map_line_count(status=""):
     with open("fixed/damage-map.tsv") as lines:
-        return sum(1 for _ in lines) - 1
+        next(lines)
+        return sum(line.endswith(f"{status}\n") for line in lines)
 
 
 def long_burst(shard_bytes):
@@ -50,6 +51,19 @@ def long_burst(shard_bytes):
     peak_kb(0, "age", "aged", "parity-000", "--seed", 2, "--out", "hopeless")
     peaks["failed repair"] = peak_kb(1, "repair", "hopeless", "--out", "fixed")
     return peaks
+
+
+def stray_bits(shard_bytes):
+    """Five discs are wholly wrong, and stray bits in a sixth cut each window into many parts."""
+    encode_zeros(shard_bytes)
+    peak_kb(0, "age", "sound", *[f"data-00{i}" for i in range(5)], "--out", "aged")
+    with open("aged/parity-000", "wb") as shard:
+        for _ in range(shard_bytes // 256):
+            shard.write(bytes(100) + b"\1" + bytes(155))
+
+    peak = peak_kb(1, "repair", "aged", "--out", "fixed")
+    assert map_line_count("less-certain") == 5 * (shard_bytes // 256 + 1)
+    return {"repair with a search": peak}
 
 
 def long_map(shard_bytes):
@@ -80,10 +94,11 @@ def measure(case, shard_bytes):
     return peaks
 
 
+cases = [(long_burst, 1 << 19, 16), (stray_bits, 1 << 18, 16), (long_map, 1 << 14, 64)]
 cores = sorted(os.sched_getaffinity(0))
 for core_count, allowance_kb in ALLOWANCE_KB.items():
     os.sched_setaffinity(0, cores[:core_count])
-    for case, shard_bytes, scale in [(long_burst, 1 << 19, 16), (long_map, 1 << 14, 64)]:
+    for case, shard_bytes, scale in cases:
         small, large = measure(case, shard_bytes), measure(case, scale * shard_bytes)
         for job in small:
             print(f"cores: {core_count}, {job}: {small[job]} KB, and {large[job]} KB if larger")
