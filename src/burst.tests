@@ -4,11 +4,6 @@ import ./samples { SmallCode, checks_of, shuffled_shards, sound_shards, spoil_co
 
 const ten_and_six = Code { data_shards: 10, parity_shards: 6 }
 
-fn bursts_in(checks: Checks, shards: Matrix) -> List<Burst> {
-  syndromes = checks.syndromes(shards)
-  find_all(checks, syndromes, syndromes.nonzero_columns())
-}
-
 test "a stray bit cuts a burst in two, and each part has its answer" {
   var rng = random.new(1)
   checks = checks_of(ten_and_six)
@@ -16,7 +11,7 @@ test "a stray bit cuts a burst in two, and each part has its answer" {
   var found = copy sound
   for column in 5..50 { spoil_column(edit found, [0, 1, 2, 3, 4], column, edit rng) }
   found.row(12)[30] ^= 1
-  bursts = bursts_in(checks, found)
+  bursts = find_all(checks, found)
   expect bursts == [
     Burst { start: 5, end: 30, culprits: [0, 1, 2, 3, 4] },
     Burst { start: 31, end: 50, culprits: [0, 1, 2, 3, 4] },
@@ -30,7 +25,7 @@ test "a burst needs twice as many damaged columns as there's parity, however far
   count = each(11, 12)
   var found = Matrix.zeros(16, 100)
   for index in 0..count { spoil_column(edit found, [0, 1, 2, 3], 7 * index, edit rng) }
-  expect bursts_in(checks_of(ten_and_six, [9]), found)
+  expect find_all(checks_of(ten_and_six, [9]), found)
     == if count == 12 { [Burst { start: 0, end: 78, culprits: [0, 1, 2, 3] }] } else { [] }
 }
 
@@ -63,7 +58,7 @@ test "the bursts are what pooling every stretch afresh finds" (small: SmallCode,
     expected.push(Burst { start: run[0].0, end: run[run.size - 1].1, culprits })
   }
 
-  expect bursts_in(checks, found) == expected
+  expect find_all(checks, found) == expected
   for burst in expected {
     expect code.failing_columns(burst.answer(checks, found)) == []
   }

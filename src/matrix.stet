@@ -83,8 +83,20 @@ pub inline fn Matrix.set_row(edit self, row: Size, bytes: [u8]) {
 
 pub fn Matrix.set_column(edit self, index: Size, bytes: [u8]) {
   require index < @width, bytes.size == @height
+  claim @has_shape_of(old self)
+  claim every column in 0..@width {
+    @down(column) == if column == index { bytes } else { (old self).down(column) }
+  }
 
-  for row, byte in bytes { @set(row, index, byte) }
+  for row, byte in bytes {
+    invariant every r in 0..@height {
+      every c in 0..@width {
+        @at(r, c) == if r < row and c == index { bytes[r] } else { (old self).at(r, c) }
+      }
+    }
+
+    @set(row, index, byte)
+  }
 }
 
 // Returns a copy of the columns from `start` up to `end`.

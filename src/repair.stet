@@ -270,7 +270,7 @@ fn repair_windows(
       wider = original.columns(wider_start, wider_end)
       searched = search.repair(remaining, found, repair, wider, start - wider_start)
       repaired.set_columns(start - stripe_start, searched.shards)
-      regions.append(regions_of(read_start + start, stripe.missing, found, searched))
+      regions.append(regions_of(code, read_start + start, stripe.missing, found, searched))
     } else {
       repaired.set_columns(start - stripe_start, repair.shards)
       regions.push(region_of(code, read_start + start, stripe.missing, found, repair))
@@ -305,10 +305,44 @@ inline fn region_of(
   Region.of_repair(start, missing, found, repair)
 }
 
+// Each of the first `count` columns of a searched window is in a region that has its verdict.
+spec fn describe_columns(
+  regions: [Region],
+  code: Code,
+  start: Int,
+  missing: [Shard],
+  found: Matrix,
+  searched: Search,
+  count: Int,
+) -> Bool {
+  every column in 0..count {
+    (before, after) = (found.down(column), searched.shards.down(column))
+    is_lone = code.is_lone(found, missing, 0, found.width, column)
+    any region in regions {
+      region.verdict == searched.verdicts.get(column)
+        and describes(region, code, missing, start + column, before, after, is_lone)
+    }
+  }
+}
+
 // Each run of one verdict gets its own region, so that no doubtful line spans a confirmed column.
-fn regions_of(start: Size, missing: [Shard], found: Matrix, searched: Search) -> List<Region> {
+fn regions_of(
+  code: Code,
+  start: Size,
+  missing: [Shard],
+  found: Matrix,
+  searched: Search,
+) -> List<Region> {
+  proved require found.height == code.shard_count()
+    and searched.is_labeled_truly(code, missing, found)
+  proved require searched.restores_light_damage(code, missing, found)
+  claim describe_columns(result, code, start, missing, found, searched, found.width)
+
   var regions = List<Region>(), done: Size = 0
   while done < found.width {
+    invariant done <= found.width
+      and describe_columns(regions, code, start, missing, found, searched, done)
+
     part = searched.part_from(done)
     end = done + part.shards.width
     regions.push(Region.of_repair(start + done, missing, found.columns(done, end), part))

@@ -1,12 +1,35 @@
 // Searches a window that was left with unresolved columns, and gives each column the answer of the
 // bursts that it's in.
 import ./burst
-import ./code { Checks, Shard }
-import ./matrix { Matrix }
+import ./code { Checks, Code, Shard }
+import ./matrix { Matrix, is_rising }
 import ./window { Repair, Verdict }
 
 // A searched window, in which each column has a verdict of its own.
 pub data Search { shards: Matrix, verdicts: List<Verdict>, is_unresolved: List<Bool> }
+
+// Each verdict is true of its column, and the unresolved columns are those that fail a check.
+pub spec fn Search.is_labeled_truly(self, code: Code, missing: [Shard], found: Matrix) -> Bool {
+  @shards.has_shape_of(found)
+    and @verdicts.size == found.width
+    and @is_unresolved.size == found.width
+    and every column in 0..found.width {
+      @verdicts[column].fits(code, missing, found.down(column), @shards.down(column))
+        and @is_unresolved[column] == not code.is_sound(@shards.down(column))
+    }
+}
+
+pub spec fn Search.restores_light_damage(
+  self,
+  code: Code,
+  missing: [Shard],
+  found: Matrix,
+) -> Bool {
+  @verdicts.size == found.width and every column in 0..found.width {
+    is_lone = code.is_lone(found, missing, 0, found.width, column)
+    @verdicts[column].restores(code, missing, found.down(column), @shards.down(column), is_lone)
+  }
+}
 
 // Of the bursts' answers for a column, the one that changes the fewest of its bytes.
 type Offer {
@@ -16,16 +39,80 @@ type Offer {
   is_surrounded: Bool,  // Some burst has columns on both sides of this one.
 }
 
+spec fn can_be_offered(checks: Checks, shards: Matrix, column: Int, bytes: [u8]) -> Bool {
+  burst.is_answer(checks, shards, column, bytes)
+    and Verdict.less_certain.fits(checks.code, checks.missing, shards.down(column), bytes)
+}
+
 // Improves on `whole`, which is the window's doubtful repair. `wider` is the window again, with its
 // neighboring columns, of which `lead` come before it.
 pub fn repair(checks: Checks, found: Matrix, whole: Repair, wider: Matrix, lead: Size) -> Search {
+  proved require whole.verdict is :doubtful and checks.count() > 0
+  proved require whole.is_labeled_truly(checks.code, checks.missing, found)
+    and whole.restores_light_damage(checks.code, checks.missing, found)
+    and checks.code.fails_just(whole.shards, whole.failing_columns)
+  proved require every column in 0..found.width { wider.down(lead + column) == found.down(column) }
+  claim result.is_labeled_truly(checks.code, checks.missing, found)
+
+  // No column is left unresolved that `whole` resolved, and none is labeled repaired.
+  claim every column in 0..found.width {
+    (whole.failing_columns.has(column) or not result.is_unresolved[column])
+      and result.verdicts[column] is :less_certain | :doubtful
+  }
+
+  // A column only gets other bytes if they're a burst's answer, and it's then less certain.
+  claim every column in 0..found.width {
+    bytes = result.shards.down(column)
+    bytes == whole.shards.down(column)
+      or (result.verdicts[column] is :less_certain
+        and burst.is_answer(checks, wider, lead + column, bytes))
+  }
+
+  // Light damage is put right exactly, unless its column is less certain and isn't lone.
+  claim result.restores_light_damage(checks.code, checks.missing, found)
+
+  // A column is only doubtful while some column is unresolved.
+  claim result.is_unresolved.has(true)
+    or every verdict in result.verdicts { verdict is :less_certain }
+
   offers = best_offers(checks, wider)
-  lone = Set.of(window.lone_columns(checks, checks.syndromes(found).nonzero_columns()))
+  damaged = checks.syndromes(found).nonzero_columns()
+  lone = Set.of(window.lone_columns(checks, damaged))
+  prove window.lists_damage(checks, found, damaged)
+  prove every c in 0..found.width {
+    lone.has(c) == (damaged.has(c) and window.stands_alone(checks, found, c))
+  } by {
+    window.apart_means_lone(checks, found, damaged, c)
+  }
+
   var shards = copy whole.shards, verdicts = List.filled(found.width, Verdict.doubtful)
   var is_unresolved = List.filled(found.width, false)
-  for column in whole.failing_columns { is_unresolved[column] = true }
+  for index, column in whole.failing_columns {
+    invariant every c in 0..found.width {
+      is_unresolved[c] == whole.failing_columns[..index].has(c)
+    }
+
+    is_unresolved[column] = true
+  }
 
   for column in 0..found.width {
+    invariant shards.has_shape_of(found)
+      and verdicts.size == found.width
+      and is_unresolved.size == found.width
+    invariant every c in 0..found.width {
+      if verdicts[c] is :doubtful {
+        shards.down(c) == whole.shards.down(c) and is_unresolved[c] == whole.failing_columns.has(c)
+      } else {
+        c < column
+          and verdicts[c] is :less_certain
+          and not is_unresolved[c]
+          and can_be_offered(checks, wider, lead + c, shards.down(c))
+          and (shards.down(c) == whole.shards.down(c)
+            or whole.failing_columns.has(c)
+            or not lone.has(c))
+      }
+    }
+
     offer = offers[lead + column] else continue
     if offer.is_tied { continue }
 
@@ -38,20 +125,39 @@ pub fn repair(checks: Checks, found: Matrix, whole: Repair, wider: Matrix, lead:
     is_unresolved[column] = false
   }
 
+  prove every column in 0..found.width {
+    every original: List<u8> {
+      if checks.code.is_lightly_damaged(original, found.down(column), checks.missing)
+          and (verdicts[column] is :doubtful or window.stands_alone(checks, found, column)) {
+        shards.down(column) == original
+      }
+    }
+  } by {
+    prove whole.shards.down(column) == original
+    if shards.down(column) != whole.shards.down(column) {
+      window.lone_column_is_restored(checks, original, found.down(column), shards.down(column))
+    }
+  }
+
   if not is_unresolved.has(true) { verdicts.fill(:less_certain) }
   Search { shards, verdicts, is_unresolved }
 }
 
 // A column that's in no burst has no offer.
 fn best_offers(checks: Checks, shards: Matrix) -> List<Offer?> {
-  syndromes = checks.syndromes(shards)
+  claim result.size == shards.width
+  claim every column, offer in result {
+    if offer is some(best) { can_be_offered(checks, shards, column, best.bytes) }
+  }
+
   var offers = List<Offer?>.filled(shards.width, none)
-  for burst in burst.find_all(checks, syndromes, syndromes.nonzero_columns()) {
-    answer = burst.answer(checks, shards)
-    for column in burst.start..burst.end {
-      bytes = answer.column(column - burst.start)
-      change_count = burst.culprits.count(shard => bytes[shard] != shards.row(shard)[column])
-      is_surrounded = burst.start < column < burst.end - 1
+  for found in burst.find_all(checks, shards) {
+    answer = found.answer(checks, shards)
+    for column in found.start..found.end {
+      proof burst.answers_column(checks, shards, found, answer, column)
+      bytes = answer.column(column - found.start)
+      change_count = found.culprits.count(shard => bytes[shard] != shards.row(shard)[column])
+      is_surrounded = found.start < column < found.end - 1
       offer = Offer { bytes, change_count, is_tied: false, is_surrounded }
       offers[column] = if offers[column] is some(rival) { better_of(offer, rival) } else { offer }
     }
@@ -70,9 +176,28 @@ fn better_of(offer: Offer, rival: Offer) -> Offer {
 
 // Returns the columns from `start` on, for as long as they have the same verdict.
 pub fn Search.part_from(self, start: Size) -> Repair {
+  require start < @shards.width
+  claim 0 < result.shards.width <= @shards.width - start and result.shards.height == @shards.height
+  claim is_rising(result.failing_columns)
+    and every column in result.failing_columns { column < result.shards.width }
+  claim every column in 0..result.shards.width {
+    result.shards.down(column) == @shards.down(start + column)
+      and result.verdict == @verdicts[start + column]
+      and result.failing_columns.has(column) == @is_unresolved[start + column]
+  }
+
   verdict = @verdicts[start]
   var end = start, failing_columns = List<Size>()
   while end < @shards.width and @verdicts[end] == verdict {
+    invariant start <= end <= min(@shards.width, @verdicts.size)
+      and (end == start or end <= @is_unresolved.size)
+    invariant is_rising(failing_columns)
+      and every column in failing_columns { column < end - start }
+    invariant every column in 0..end - start {
+      @verdicts[start + column] == verdict
+        and failing_columns.has(column) == @is_unresolved[start + column]
+    }
+
     if @is_unresolved[end] { failing_columns.push(end - start) }
     end += 1
   }

@@ -79,7 +79,7 @@ spec fn blames_only(checks: Checks, found: Matrix, shards: Matrix, culprits: [Sh
   }
 }
 
-spec fn stands_alone(checks: Checks, found: Matrix, column: Int) -> Bool {
+pub spec fn stands_alone(checks: Checks, found: Matrix, column: Int) -> Bool {
   checks.code.is_lone(found, checks.missing, 0, found.width, column)
 }
 
@@ -117,6 +117,8 @@ pub fn repair(checks: Checks, found: Matrix, with_margins: fn() -> Matrix) -> Re
     checks.code.fails_just(offered.shards, offered.failing_columns)
       and (offered.verdict is :doubtful) == not offered.failing_columns.is_empty()
   }
+
+  claim if result is some(offered) and offered.verdict is :doubtful { checks.count() > 0 }
 
   // Its verdict is true of every column's changes.
   claim if result is some(offered) { offered.is_labeled_truly(checks.code, checks.missing, found) }
@@ -270,7 +272,7 @@ spec fn fails_only_if_heavy(checks: Checks, found: Matrix, failing_columns: [Siz
 }
 
 // Whether these are exactly the columns that show wrong bytes, in order.
-spec fn lists_damage(checks: Checks, found: Matrix, damaged: [Size]) -> Bool {
+pub spec fn lists_damage(checks: Checks, found: Matrix, damaged: [Size]) -> Bool {
   is_rising(damaged)
     and (every column in damaged { column < found.width })
     and every column in 0..found.width {
@@ -354,13 +356,13 @@ fn repair_together(
   Repair { verdict: :less_certain, shards }
 }
 
-spec fn is_apart(damaged: [Size], reach: Int, column: Int) -> Bool {
+pub spec fn is_apart(damaged: [Size], reach: Int, column: Int) -> Bool {
   every other in damaged {
     other == column or not column - reach <= other <= column + reach
   }
 }
 
-proof fn apart_means_lone(checks: Checks, found: Matrix, damaged: [Size], column: Int) {
+pub proof fn apart_means_lone(checks: Checks, found: Matrix, damaged: [Size], column: Int) {
   require lists_damage(checks, found, damaged)
   claim is_apart(damaged, 2 * checks.code.parity_shards, column)
     == stands_alone(checks, found, column)
@@ -500,7 +502,7 @@ pub proof fn labels_can_be_trusted(
 
 // A lone column with light damage either gets its own answer, or shows no wrong bytes. Then it has
 // none, and the culprits are too few to turn it into another sound column.
-proof fn lone_column_is_restored(checks: Checks, original: [u8], found: [u8], written: [u8]) {
+pub proof fn lone_column_is_restored(checks: Checks, original: [u8], found: [u8], written: [u8]) {
   require found.size == checks.code.shard_count(), written.size == found.size
   require checks.code.is_lightly_damaged(original, found, checks.missing)
   require Verdict.less_certain.fits(checks.code, checks.missing, found, written)
