@@ -61,7 +61,6 @@ pub fn find_all(checks: Checks, shards: Matrix) -> List<Burst> {
 
   syndromes = checks.syndromes(shards)
   damaged = syndromes.nonzero_columns()
-  prove lists_damage(checks, shards, damaged)
   length = 2 * checks.code.parity_shards
   var bursts = List<Burst>(), span = SlidingSpan(checks.count(), length)
   var latest_answer: List<Shard>? = none
@@ -69,8 +68,6 @@ pub fn find_all(checks: Checks, shards: Matrix) -> List<Burst> {
     invariant every burst in bursts {
       burst.is_well_formed(checks, shards) and index > 0 and burst.end <= damaged[index - 1] + 1
     }
-
-    invariant if latest_answer is some(culprits) { culprits.size < checks.count() }
 
     has_new_span = span.slide(syndromes.column(column))
     first = Size.of(index + 1 - length) else continue
@@ -127,13 +124,7 @@ proof fn counts_the_listed(checks: Checks, shards: Matrix, damaged: [Size], firs
   require lists_damage(checks, shards, damaged), 0 <= first <= last < damaged.size
   claim damage_count(checks, shards, damaged[first], damaged[last] + 1) > last - first
 
-  prove damaged.has(damaged[last])
-
-  counts_add(checks, shards, damaged[first], damaged[last], damaged[last] + 1)
-  if first < last {
-    counts_the_listed(checks, shards, damaged, first, last - 1)
-    counts_add(checks, shards, damaged[first], damaged[last - 1] + 1, damaged[last])
-  }
+  if first < last { counts_the_listed(checks, shards, damaged, first, last - 1) }
 }
 
 // What a burst's answer means for one of its columns.

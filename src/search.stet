@@ -87,13 +87,7 @@ pub fn repair(checks: Checks, found: Matrix, whole: Repair, wider: Matrix, lead:
 
   var shards = copy whole.shards, verdicts = List.filled(found.width, Verdict.doubtful)
   var is_unresolved = List.filled(found.width, false)
-  for index, column in whole.failing_columns {
-    invariant every c in 0..found.width {
-      is_unresolved[c] == whole.failing_columns[..index].has(c)
-    }
-
-    is_unresolved[column] = true
-  }
+  for column in whole.failing_columns { is_unresolved[column] = true }
 
   for column in 0..found.width {
     invariant shards.has_shape_of(found)
@@ -133,7 +127,6 @@ pub fn repair(checks: Checks, found: Matrix, whole: Repair, wider: Matrix, lead:
       }
     }
   } by {
-    prove whole.shards.down(column) == original
     if shards.down(column) != whole.shards.down(column) {
       window.lone_column_is_restored(checks, original, found.down(column), shards.down(column))
     }
@@ -191,12 +184,6 @@ pub fn Search.part_from(self, start: Size) -> Repair {
   while end < @shards.width and @verdicts[end] == verdict {
     invariant start <= end <= min(@shards.width, @verdicts.size)
       and (end == start or end <= @is_unresolved.size)
-    invariant is_rising(failing_columns)
-      and every column in failing_columns { column < end - start }
-    invariant every column in 0..end - start {
-      @verdicts[start + column] == verdict
-        and failing_columns.has(column) == @is_unresolved[start + column]
-    }
 
     if @is_unresolved[end] { failing_columns.push(end - start) }
     end += 1
