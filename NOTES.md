@@ -11,7 +11,10 @@ begins and ends with a damaged one, and has exactly 2 × parity damaged ones. It
 pooled equations have one solution, and all its columns then check.
 
 ## Open questions
-None.
+- **Should a stretch count when only one of its columns needs one of its culprits?** It does, as the
+  search was specified. So in a burst that leaves room for one more culprit, a column that's beyond
+  repair sometimes gets a wrong answer, labeled less certain, where `--whole-windows` may leave it
+  unresolved. At 10 + 6, with four bad discs, 87 of 2,097 columns with two more wrong bytes did.
 
 ## Rules that must always hold
 1. My original shards are never overwritten.

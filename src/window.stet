@@ -29,7 +29,7 @@ pub spec fn Verdict.fits(self, code: Code, missing: [Shard], before: [u8], after
 }
 
 // If a column's damage was within the ordinary limit, it's written as it was before the damage. The
-// exception is amid other damage in a less certain window, where the pooled answer wins.
+// exception is a less certain column amid other damage, where a pooled answer may win.
 pub spec fn Verdict.restores(
   self,
   code: Code,
