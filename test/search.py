@@ -1,5 +1,5 @@
 #!/usr/bin/env python3
-"""Runs the search of the built program, $PROGRAM, on long shards and on wide codes, and times it."""
+"""Runs and times the search of the built program, $PROGRAM, on long shards and wide codes."""
 import os
 import random
 import resource
