@@ -10,11 +10,12 @@ A column is *damaged* if it shows wrong bytes. A *stretch* is a run of neighbori
 begins and ends with a damaged one, and has exactly 2 × parity damaged ones. It *agrees* if its own
 pooled equations have one solution, and all its columns then check.
 
+*My file* is the data shards, joined in order and cut to `content_bytes`. A byte of it is *suspect*
+if its column is from `start` up to `end` of any `doubtful` or `unrepaired` line of the map that the
+run writes, whatever shard or `count` that line gives.
+
 ## Open questions
-- **Should a stretch count when only one of its columns needs one of its culprits?** It does, as the
-  search was specified. So in a burst that leaves room for one more culprit, a column that's beyond
-  repair sometimes gets a wrong answer, labeled less certain, where `--whole-windows` may leave it
-  unresolved. At 10 + 6, with four bad discs, 87 of 2,097 columns with two more wrong bytes did.
+None.
 
 ## Rules that must always hold
 1. My original shards are never overwritten.
@@ -32,6 +33,9 @@ pooled equations have one solution, and all its columns then check.
    labels one `repaired`.
 9. It gives a column other bytes than `--whole-windows` would only if they're an agreeing stretch's
    answer, and labels them less certain.
+10. `--list-suspect` lists every suspect byte exactly once, and no other byte.
+11. That option only adds its lines. The copy, the map, the exit code and the rest of the output
+    stay as they are.
 
 ## Other rules
 - An archive is in the program's own format, and has at most 255 shards. The field's polynomial is
@@ -49,6 +53,8 @@ pooled equations have one solution, and all its columns then check.
 - A window that would be left with unresolved columns is searched, unless too many shards are
   missing or `--whole-windows` is given. Its stretches overlap, and may reach into the columns that
   it's pooled with, where the shards that it lacks count as missing too. Only the window is changed.
+- A stretch counts even if only one column needs one of its culprits, since that's how a stray bit
+  gets repaired.
 - In a search, a column that looks within the limit keeps its own answer if it's lone, or if no
   agreeing stretch has columns on both sides of it. Any other takes, from the agreeing stretches
   that hold it, the answer that changes the fewest of its bytes, not counting missing ones. If
@@ -58,6 +64,9 @@ pooled equations have one solution, and all its columns then check.
   left. No `doubtful` or `unrepaired` line spans a confirmed column.
 - At 10 + 6, the search may make a repair take at most five times as long, for five bad discs and
   500 stray bits in 2,097,152 columns, and for seven wholly wrong discs.
+- The suspect lines come after the totals, just before the closing sentence. If no byte is suspect,
+  nothing is added. They're read back from the finished copy's map, and if that fails, the run stops
+  with 2 and no closing sentence, so that part of a list can't pass for all of it.
 - A shard with no file is missing, and a short one is missing from where it ends. A new window
   starts there. Bytes past a shard's proper size are left out of the copy, and mapped as surplus.
 - A shard that's there but can't be read stops the run. Without that file, it's rebuilt as missing.
