@@ -38,6 +38,9 @@ pub type Region { start: Size, end: Size, pub readonly verdict: Verdict, entries
   claim @start <= @end
   claim every entry in @entries { @start <= entry.start <= entry.end <= @end }
 
+// A region has up to one line for each shard, and one for its unresolved columns.
+pub fn max_region_lines(code: Code) -> Size { code.shard_count() + 1 }
+
 // Whether a line of the region has this fault, and this offset in its range.
 pub spec fn Region.covers(self, fault: Fault, offset: Int) -> Bool {
   is_covered(@entries, fault, offset)
@@ -314,6 +317,19 @@ pub fn DamageMap.lines_of(self, region: Region) -> Text {
 
 // Whether a line of a map's file has the status "unrepaired".
 pub fn is_unrepaired(line: [u8]) -> Bool { line.split('\t').get(5) == "unrepaired".bytes }
+
+// Whether a line that `lines_of` wrote has the status "doubtful" or "unrepaired".
+pub fn is_suspect(line: [u8]) -> Bool {
+  line.ends_with("\tdoubtful") or line.ends_with("\tunrepaired")
+}
+
+// The `start` and `end` of a line of a map's file.
+pub fn offsets_of(line: [u8]) -> (Size, Size)? { (try number_in(line, 1), try number_in(line, 2)) }
+
+fn number_in(line: [u8], field: Size) -> Size? {
+  digits = try line.split('\t').get(field)
+  Size.of(try digits.parse_digits(10))
+}
 
 pub fn DamageMap.has(self, verdict: Verdict) -> Bool { @totals.any((key, _) => key.1 == verdict) }
 

@@ -7,6 +7,7 @@ import ./code { Code, ShardCount, max_shards }
 import ./damage_map { DamageMap }
 import ./repair
 import ./simulation
+import ./suspect
 import ./window { Verdict }
 
 // Nothing that exists can be overwritten, renamed or removed, since the only way left to get a file
@@ -38,6 +39,7 @@ data RepairOptions {
   out: cli.File,                        // the new folder for the repaired copy
   window: repair.WindowColumns = 4096,  // how many columns to decode together
   whole_windows: Bool,                  // don't search a window for the edges of its bursts
+  list_suspect: Bool,                   // print the offsets in the file that may still be wrong
 }
 
 data EncodeOptions {
@@ -90,7 +92,12 @@ fn run_repair(folder: Path, options: RepairOptions) -> u8 {
   may_search = not options.whole_windows
   map = repair.repair_archive(source, options.window, may_search, options.out.path())
   (exit_code, last_line) = conclusion(map)
-  Console.print(map.summary() + last_line)
+  for line in map.summary().lines() { Console.print(line) }
+  if options.list_suspect and exit_code == exit_unrepaired {
+    suspect.print_list(source.manifest, options.out.path())
+  }
+
+  Console.print(last_line)
   exit_code
 }
 

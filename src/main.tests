@@ -193,10 +193,10 @@ test "a burst that reaches one column into another window is repaired whole" wit
 }
 
 // Writes the archive "aged", with two data shards. A shard that's empty here gets no file.
-fn with_shards(contents: [Str], scene: fn()) {
+fn with_shards(contents: [Str], padding: Size = 0, scene: fn()) {
   code = Code { data_shards: 2, parity_shards: contents.size - 2 }
   size = max(contents[0].size, contents[1].size)
-  manifest = json.encode(Manifest { code, content_bytes: 2 * size })
+  manifest = json.encode(Manifest { code, content_bytes: 2 * size - padding })
   scenarios.run(main, autostart: false, files: [("aged/archive.json", copy manifest.bytes)], () => {
     for index, bytes in contents {
       if not bytes.is_empty() { write_file("aged/{archive.shard_name(code, index)}", bytes) }
@@ -495,6 +495,169 @@ test "missing bytes are less certain in confirmed columns, and else doubtful" wi
       "data-000 15 16 1 missing doubtful",
       "data-000 16 26 10 missing less-certain",
     ]
+  })
+}
+
+// The files of a finished copy with two data shards and four parity shards.
+fn copy_in(folder: Str) -> List<List<u8>> {
+  (names[..2] + names[4..] + ["damage-map.tsv", "archive.json"]).map(name => shard(folder, name))
+}
+
+// Repairs "aged" with --list-suspect, and expects the same copy as without it.
+fn repair_and_list(options: Str = "") -> CommandResult {
+  suffix = options.replace(" ", "")
+  listed = run_command("repair aged --out listed{suffix} --list-suspect {options}")
+  expect run_command("repair aged --out plain{suffix} {options}").exit_code == listed.exit_code
+  expect copy_in("listed{suffix}") == copy_in("plain{suffix}")
+  listed
+}
+
+test "doubtful and unresolved columns are suspect in each data shard" with scenarios {
+  contents = [
+    "Apj3Rrauo+r$aDk@;ajkaUv6@v6gT$ZZZ",
+    "z+7p(I&E`qTYUn[4Q/'4c>D\{ZuIXdTeee",
+    "nPioXo@O|&Frz~7~Mjnm0x>vnEG2+bKKK",
+    "000000000v00000000000000000000000",
+    "--------------------------------/",
+    "iiiiiiiiiiiiiiiiiiiiaiiiiiiiiiiii",
+  ]
+
+  with_shards(contents, () => {
+    expect repair_and_list() == unrepaired([
+      "data-000: 28 wrong bytes, less-certain",
+      "data-001: 28 wrong bytes, less-certain",
+      "parity-000: 28 wrong bytes, less-certain",
+      "parity-002: 1 wrong byte, doubtful",
+      "unknown: 2 unresolved columns, unrepaired",
+      "suspect: 9 up to 10",
+      "suspect: 20 up to 21",
+      "suspect: 32 up to 33",
+      "suspect: 42 up to 43",
+      "suspect: 53 up to 54",
+      "suspect: 65 up to 66",
+    ])
+
+    expect repair_and_list("--whole-windows") == unrepaired([
+      "parity-002: 1 wrong byte, doubtful",
+      "unknown: 30 unresolved columns, unrepaired",
+      "suspect: 0 up to 30",
+      "suspect: 32 up to 63",
+      "suspect: 65 up to 66",
+    ])
+  })
+}
+
+test "less certain repairs aren't suspect" with scenarios {
+  contents = [
+    "O+W6%HYX2(ZZZZZZZZZZ",
+    "rs(SpMkFdAeeeeeeeeee",
+    "'J#,0qi'<XKKKKKKKKKK",
+    "0000000000IsE7}(OL00",
+    "----------R5TT_gUw--",
+    "iiiiiiiiiiq|l0tdEZii",
+  ]
+
+  with_shards(contents, () => {
+    expect repair_and_list() == less_certain([
+      "data-000: 10 wrong bytes",
+      "data-001: 10 wrong bytes",
+      "parity-000: 10 wrong bytes",
+      "parity-001: 8 wrong bytes",
+      "parity-002: 8 wrong bytes",
+      "parity-003: 8 wrong bytes",
+    ])
+  })
+}
+
+test "a suspect run carries on into the next shard, but not the padding" with scenarios {
+  contents = [
+    "vAN$XoK%Sspu4*vuM`P\{PrZZ",
+    "IZeeeeeeeeeeeeeeeeeeee~/",
+    "DgFc%p*\{%SCu_IpqL9R:LS0q",
+    "Jk00000000000000000000MN",
+    "--qEJT1&m|4Ke@xFBM;\{[x--",
+    "iiiiiiiiiiiiiiiiiiiiii\{?",
+  ]
+
+  with_shards(contents, padding: 1, () => {
+    expect repair_and_list() == unrepaired([
+      "data-000: 20 wrong bytes, less-certain",
+      "parity-000: 20 wrong bytes, less-certain",
+      "parity-002: 20 wrong bytes, less-certain",
+      "unknown: 4 unresolved columns, unrepaired",
+      "suspect: 0 up to 2",
+      "suspect: 22 up to 26",
+      "suspect: 46 up to 47",
+    ])
+  })
+}
+
+test "all of a line's columns are suspect, once, whatever its count" with scenarios {
+  contents = [
+    "ZZZZZZZZZZ]8-NZZZZZZZZZZZZZZZZ",
+    "eeeeeeeeeex>m]eeeeeeeeeeeweeee",
+    "KKKKKKKKKKE?2'KKKKKKKKKKKKKKKK",
+    "0000000000h<Ln0000000000000000",
+    "-------;--------G-------------",
+    "iiiiiiiiiiiiiiiiiNiiiiiiiiiiii",
+  ]
+
+  with_shards(contents, () => {
+    expect repair_and_list() == unrepaired([
+      "data-001: 1 wrong byte, doubtful",
+      "parity-002: 2 wrong bytes, doubtful",
+      "parity-003: 1 wrong byte, doubtful",
+      "unknown: 4 unresolved columns, unrepaired",
+      "suspect: 7 up to 18",
+      "suspect: 25 up to 26",
+      "suspect: 37 up to 48",
+      "suspect: 55 up to 56",
+    ])
+  })
+}
+
+test "columns that lack too many shards are suspect in the others too" with scenarios {
+  contents = [
+    "ZZZZZZZZ",
+    "eeeeeeeeeeee",
+    "KKKKKKKK",
+    "00000000",
+    "",
+    "iiiiiiii",
+  ]
+
+  with_shards(contents, () => {
+    expect repair_and_list() == unrepaired([
+      "data-000: 4 missing bytes, unrepaired",
+      "parity-000: 4 missing bytes, unrepaired",
+      "parity-001: 4 missing bytes, unrepaired",
+      "parity-002: 8 missing bytes, repaired",
+      "parity-002: 4 missing bytes, unrepaired",
+      "parity-003: 4 missing bytes, unrepaired",
+      "unknown: 4 unresolved columns, unrepaired",
+      "suspect: 8 up to 12",
+      "suspect: 20 up to 24",
+    ])
+  })
+}
+
+test "a suspect run crosses windows, and its offsets have no commas" with scenarios {
+  contents = [
+    "Z".repeat(505) + "-tOp3XHgE`OvXHX" + "Z".repeat(40),
+    "e".repeat(505) + "mW'W6<#atfZl?'^" + "e".repeat(40),
+    "K".repeat(505) + "ygGjO@+pG2B('}f" + "K".repeat(40),
+    "0".repeat(505) + "=[n)$b39eJBy%hi" + "0".repeat(40),
+    "-".repeat(100) + "X" + "-".repeat(459),
+    "i".repeat(560),
+  ]
+
+  with_shards(contents, () => {
+    expect repair_and_list("--window 64") == unrepaired([
+      "parity-002: 1 wrong byte, repaired",
+      "unknown: 15 unresolved columns, unrepaired",
+      "suspect: 505 up to 520",
+      "suspect: 1065 up to 1080",
+    ])
   })
 }
 

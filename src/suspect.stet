@@ -1,11 +1,42 @@
-// Works out which bytes of the archived file are in the columns that a repair couldn't vouch for.
+// Lists the bytes of the archived file whose columns are on a doubtful or unrepaired line of a map.
+import io
 import ./archive { Manifest }
+import ./damage_map
 
 // The offsets from `start` up to `end`.
-pub data Run { start: Size, end: Size } where start < end
+data Run { start: Size, end: Size } where start < end
+
+// The list goes through the columns once for each data shard, and may be as long as the map. So to
+// keep it out of memory, the finished copy's map is read back for each of them.
+pub fn print_list(manifest: Manifest, copy_folder: Path) {
+  map_file = io.open("{copy_folder}/{damage_map.file_name}")
+
+  // The map's regions are in order, but the lines of one region aren't.
+  var joiner = Joiner(damage_map.max_region_lines(manifest.code))
+  map_file.fail_if_changed(
+    () => for shard in 0..manifest.code.data_shards {
+      map_file.each_line(line => {
+        if not damage_map.is_suspect(line) { return }
+        columns = columns_of(line) else fail map_file.error(:changed)
+        bytes = bytes_in(manifest, shard, columns) else return
+        if not joiner.can_add(bytes) { fail map_file.error(:changed) }
+        if joiner.add(bytes) is some(complete) { print(complete) }
+      })
+    }
+  )
+
+  for run in joiner.held { print(run) }
+}
+
+fn columns_of(line: [u8]) -> Run? {
+  (start, end) = try damage_map.offsets_of(line)
+  if start < end { Run { start, end } } else { none }
+}
+
+fn print(run: Run) { Console.print("suspect: {run.start} up to {run.end}") }
 
 // The bytes of the file that a data shard has in these columns, or none if they're all padding.
-pub fn bytes_in(manifest: Manifest, shard: Size, columns: Run) -> Run? {
+fn bytes_in(manifest: Manifest, shard: Size, columns: Run) -> Run? {
   shard_start = shard * manifest.shard_bytes()
   start = shard_start + columns.start
   end = min(shard_start + columns.end, manifest.content_bytes)
@@ -15,13 +46,15 @@ pub fn bytes_in(manifest: Manifest, shard: Size, columns: Run) -> Run? {
 // Sorts runs, and joins those that touch or overlap, while holding no more than `capacity` of them.
 // So they have to come nearly in order: in groups of at most that many, where no run begins before
 // the end of one from an earlier group.
-pub type Joiner { capacity: Size, released_end: Int = -1, pub readonly held: List<Run> = [] }
+type Joiner { capacity: Size, released_end: Int = -1, held: List<Run> = [] }
 
-pub fn Joiner.new(capacity: Size) -> Joiner { Joiner { capacity } }
+fn Joiner.new(capacity: Size) -> Joiner { Joiner { capacity } }
+
+fn Joiner.can_add(self, run: Run) -> Bool { run.start > @released_end }
 
 // Returns the earliest run if there's no room left for it. By then it can't grow any more.
-pub fn Joiner.add(edit self, run: Run) -> Run? {
-  require run.start > @released_end
+fn Joiner.add(edit self, run: Run) -> Run? {
+  require @can_add(run)
 
   at = @held.partition_point(other => other.end < run.start)
   var joined = run
