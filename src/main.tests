@@ -661,6 +661,51 @@ test "a suspect run crosses windows, and its offsets have no commas" with scenar
   })
 }
 
+test "a shard that's all padding isn't listed, and a run can span many shards" with scenarios {
+  with_archive(0, () => {
+    write_file("five", [1, 2, 4, 8, 16])
+    expect run_command("encode five --out discs --data 4 --parity 1") == CommandResult {}
+    age("discs data-003 --out aged")
+    expect run_command("repair aged --out fixed --list-suspect")
+      == unrepaired(["unknown: 2 unresolved columns, unrepaired", "suspect: 0 up to 5"])
+  })
+}
+
+// The second window has a line for every shard, and none touches another. Its last line is the
+// earliest, and carries on the run that the first window ends with.
+test "a run is still joined when the longest possible region comes between" with scenarios {
+  contents = [
+    "ZZZZZZZZZZZZZZZqxZ!ZZZZZZZZZZZZZ",
+    "eeeeeeeeeeeeeee7Keee!eeeeeeeeeee",
+    "KKKKKKKKKKKKKKK#wKKKKK!KKKKKKKKK",
+    "000000000000000mR0000000!0000000",
+    "--------------------------!-----",
+    "iiiiiiiiiiiiiiiiiiiiiiiiiiii!iii",
+  ]
+
+  with_shards(contents, () => {
+    printed = repair_and_list("--window 16 --whole-windows").stdout
+    expect printed.lines().filter_map(line => line.strip_prefix("suspect: ")).first_items(8) == [
+      "15 up to 17", "18 up to 19", "20 up to 21", "22 up to 23",
+      "24 up to 25", "26 up to 27", "28 up to 29", "47 up to 49",
+    ]
+  })
+}
+
+test "whatever fails, a suspect list that has its closing sentence is whole" with scenarios {
+  with_archive(40, () => {
+    age("sound data-000 data-001 data-002 data-003 --start 5 --length 20 --out aged")
+    whole = run_command("repair aged --out whole --list-suspect")
+    expect whole.stdout.count("suspect: ") == 4
+
+    outcome = simulate(() => run_command("repair aged --out fixed --list-suspect"))
+    expect whole.stdout.starts_with(outcome.stdout)
+    if outcome.exit_code == 1 or outcome.stdout.contains("Some damage") {
+      expect outcome.stdout == whole.stdout
+    }
+  })
+}
+
 test "hopeless damage is left alone and mapped, and doesn't stop other repairs" with scenarios {
   with_archive(100, () => {
     age("sound data-000 data-001 data-002 data-003 --length 20 --out heavy")
@@ -959,7 +1004,8 @@ fn any_archive(lead: Size, edit rng: random.Rng) -> Archive {
     }
   }
 
-  Archive { parity: code.parity_shards, shard_bytes: lead + size, files }
+  padding = rng.below(code.data_shards)
+  Archive { parity: code.parity_shards, shard_bytes: lead + size, files, padding }
 }
 
 fn any_window(edit rng: random.Rng) -> Int { [1, 2, 3, 5, 8, 4096][rng.below(6)] }
@@ -976,19 +1022,27 @@ fn expect_as_modeled(archive: Archive, window: Int) -> List<run_model.Window> {
 fn expect_outcome(archive: Archive, options: Str, expected: Outcome) {
   data_shards = archive.files.size - archive.parity
   code = Code { data_shards, parity_shards: archive.parity }
-  manifest = json.encode(Manifest { code, content_bytes: data_shards * archive.shard_bytes })
+  manifest = json.encode(Manifest { code, content_bytes: archive.content_bytes() })
   shard_names = List.filled_by(archive.files.size, index => archive.name_of(index))
   scenarios.run(main, autostart: false, files: [("aged/archive.json", copy manifest.bytes)], () => {
     for index, file in archive.files {
       if not file.is_empty() { write_file("aged/{shard_names[index]}", file) }
     }
 
-    exit_code = run_command("repair aged --out fixed {options}").exit_code
+    plain = run_command("repair aged --out fixed {options}")
+    listed = run_command("repair aged --out listed {options} --list-suspect")
+    exit_code = plain.exit_code
     if archive.is_refused() {
+      expect listed == plain and not has_folder("listed")
       expect exit_code == 2 and read_file("fixed/damage-map.tsv") is none
     } else {
       copies = shard_names.map(name => shard("fixed", name))
       expect Outcome { exit_code, shards: copies, map_lines: map_lines() } == expected
+
+      expect listed == with_list(plain, archive.suspect_lines(expected.map_lines))
+      for name in shard_names + ["damage-map.tsv", "archive.json"] {
+        expect shard("listed", name) == shard("fixed", name)
+      }
 
       // A second run says that the copy is sound just if the first left no damage in it.
       if exit_code == 1 {
@@ -1003,7 +1057,15 @@ fn expect_outcome(archive: Archive, options: Str, expected: Outcome) {
   })
 }
 
-test "a whole run's copy, map and exit code are the model's" (seed: u32) with scenarios {
+fn with_list(plain: CommandResult, suspect_lines: [Text]) -> CommandResult {
+  lines = plain.stdout.lines().map(line => copy line)
+  closing = lines.size - 1
+  stdout = (lines[..closing] + suspect_lines + lines[closing..]).join("\n") + "\n"
+  CommandResult { ..plain, stdout }
+}
+
+test "a whole run's copy, map, suspect list and exit code are the model's" (seed: u32)
+    with scenarios {
   var rng = random.new(seed)
   _ = expect_as_modeled(any_archive(0, edit rng), any_window(edit rng))
 }

@@ -3,7 +3,7 @@
 import ./model { mended, pooled_answer, smallest_explanations }
 
 // A file that's empty stands for one that's missing.
-pub data Archive { parity: Int, shard_bytes: Int, files: List<List<u8>> }
+pub data Archive { parity: Int, shard_bytes: Int, files: List<List<u8>>, padding: Int = 0 }
 
 pub data Outcome { exit_code: Int, shards: List<List<u8>>, map_lines: List<Text> }
 
@@ -34,6 +34,8 @@ pub fn Archive.name_of(self, shard: Int) -> Text {
   data_shards = @files.size - @parity
   if shard < data_shards { "data-00{shard}" } else { "parity-00{shard - data_shards}" }
 }
+
+pub fn Archive.content_bytes(self) -> Int { (@files.size - @parity) * @shard_bytes - @padding }
 
 fn Archive.columns(self, start: Int, end: Int) -> List<List<u8>> {
   numbers(start, end).map(offset => @files.map(file => file.get(offset) else 0))
@@ -226,6 +228,23 @@ pub fn Archive.report(self, windows: [Window]) -> Outcome {
 fn Finding.line(self) -> Text {
   "{@shard} {@offsets[0]} {@offsets[@offsets.size - 1] + 1} {@offsets.size} {@fault} {@status}"
 }
+
+// What --list-suspect adds to the output of a run that wrote this map.
+pub fn Archive.suspect_lines(self, map_lines: [Text]) -> List<Text> {
+  var columns = Set<Int>()
+  for line in map_lines {
+    if line.words().list() is [_, start, end, _, _, "doubtful" | "unrepaired"] {
+      columns.extend(numbers(number_in(start), number_in(end)))
+    }
+  }
+
+  numbers(0, @content_bytes())
+    .chunks_by(at => columns.has(at % @shard_bytes))
+    .filter(run => columns.has(run[0] % @shard_bytes))
+    .map(run => "suspect: {run[0]} up to {run[0] + run.size}")
+}
+
+fn number_in(word: Str) -> Int { word.to_int() else panic("an offset is a number") }
 
 fn exit_code_for(statuses: [Text]) -> Int {
   if statuses.any(status => status is "doubtful" | "unrepaired") { return 1 }
