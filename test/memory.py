@@ -87,6 +87,20 @@ def long_map(shard_bytes):
     return peaks
 
 
+def long_list(shard_bytes):
+    """Every other column is beyond repair, so no suspect byte shares its line with another."""
+    encode_zeros(shard_bytes)
+    with open("sound/data-000", "wb") as shard:
+        for _ in range(shard_bytes // 1024):
+            shard.write(b"\1\0" * 512)
+    for index in range(5):
+        os.remove(f"sound/parity-00{index}")
+
+    peak = peak_kb(1, "repair", "sound", "--out", "fixed", "--window", 1, "--list-suspect")
+    assert map_line_count("unrepaired") == shard_bytes // 2
+    return {"repair with a long list": peak}
+
+
 def measure(case, shard_bytes):
     peaks = case(shard_bytes)
     for folder in ["sound", "aged", "hopeless", "fixed", "checked"]:
@@ -94,7 +108,12 @@ def measure(case, shard_bytes):
     return peaks
 
 
-cases = [(long_burst, 1 << 19, 16), (stray_bits, 1 << 18, 16), (long_map, 1 << 14, 64)]
+cases = [
+    (long_burst, 1 << 19, 16),
+    (stray_bits, 1 << 18, 16),
+    (long_map, 1 << 14, 64),
+    (long_list, 1 << 14, 16),
+]
 cores = sorted(os.sched_getaffinity(0))
 for core_count, allowance_kb in ALLOWANCE_KB.items():
     os.sched_setaffinity(0, cores[:core_count])
