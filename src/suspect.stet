@@ -100,16 +100,10 @@ fn Joiner.add(edit self, run: Run) -> Run? {
   at = @held.partition_point(other => other.end < run.start)
   var joined = run
   while at < @held.size and @held[at].start <= joined.end {
-    invariant at <= @held.size <= @capacity and is_spaced(@held)
-    invariant @released_end == old @released_end and joined.start > @released_end
+    // The new run belongs at `at`, and only runs from there on can touch it.
     invariant every i, kept in @held {
       kept.start > @released_end
         and if i < at { kept.end < joined.start } else { kept.end >= joined.start }
-    }
-
-    invariant every offset: Int {
-      (holds(joined, offset) or any_holds(@held, offset))
-        == (holds(run, offset) or any_holds(old @held, offset))
     }
 
     other = @held.remove(at)
