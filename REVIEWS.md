@@ -88,3 +88,62 @@ README.md or NOTES.md allows each of these. The code is 10 + 6 unless another is
    1.5 s, and left as many columns unresolved. At 223 + 32, 15 MB took 2.4 s against 0.2 s.
 10. **A lost suspect list doesn't change the exit code.** With standard output on a full disk, it's
     still 1, and only a line on standard error tells.
+
+## 2027-01-08, at 63385b5
+
+I found no new bug, and five more gaps. The code hasn't changed since the review above, so its four
+bugs still stand.
+
+### What I tried
+- 12,700 random archives against my own model of NOTES.md, on codes wider than the slow model's,
+  from 3 + 7 to 247 + 8. They had overlapping bursts that vary little, stray bits and short shards.
+  The copy's bytes and the map's statuses always agreed with it.
+- Content like a real scan's, with white paper and runs of one shade, on zeroed and shuffled discs.
+  The search took up to 4.4 times as long as `--whole-windows`, which is near the limit of 5.
+- Shards of 4.3 GB, with damage across offsets 2^31 and 2^32, and the largest numbers for options.
+- Folder names in Mongolian script, with odd characters or not in UTF-8, paths through links and
+  `..`, one archive inside another, neighboring seeds for `age`, and README.md's examples.
+
+Commands below begin from `scans` and `discs` as above, and from a page that's nine tenths white:
+
+    python3 -c 'import random as r, sys; r.seed(1); sys.stdout.buffer.write(bytes(
+      255 if r.random() < .9 else r.randrange(255) for _ in range(10**6)))' > page
+    wrongdisc encode page --out white
+
+### Gaps that could hurt, for the owner to decide
+**1. On a white page, the search takes lost bytes off the suspect list.** The worst of the five.
+
+    cp -r white z
+    for f in z/data-00[0-5]; do dd if=/dev/zero of=$f bs=2048 seek=4 count=1 conv=notrunc; done
+    wrongdisc repair z --out z-fixed --list-suspect
+
+- Six bad discs are beyond repair, but 252 columns get a wrong `less-certain` answer. So 1,764 wrong
+  bytes aren't listed, and 252 of them are in data-006, which was sound. With `--whole-windows`,
+  every wrong byte is listed.
+- With seven wholly zeroed discs, up to 19% of the columns were wrong and unlisted. With five, and
+  500 stray bits, up to 1,642 columns were, so most of those had no stray bit.
+- With only 16 bytes zeroed on six or seven discs, 14 runs in 300 gave a wrong file and exit 3. One
+  is the above with `bs=1 seek=32483 count=16`.
+- This follows NOTES.md, since those stretches agree by chance. But README.md only warns that the
+  search can *miss* damage that varies little, and its 4% is for single columns amid noise. Should
+  a stretch need an equation to spare, or should the list have the search's answers too?
+
+**2. A shard that came out as zeros is called `doubtful`,** which README.md's table explains as
+"was repaired". The table gives zeros for missing bytes only under `unrepaired`.
+
+    wrongdisc age discs data-00{1..5} --out m; rm m/data-000
+    wrongdisc repair m --out m-fixed
+
+It prints `data-000: 100,000 missing bytes, doubtful`, and all but two of those bytes are zeros. The
+unresolved columns have their own line, and the exit code is 1. The tests expect this label.
+
+**3. One wrong bit in archive.json makes a sound archive look ruined.** Change `parity_shards` from
+6 to 2 in `discs`. The repair finds 95,139 unresolved columns, changes 4,050 sound bytes of the file
+as `doubtful`, and leaves parity-002 to parity-005 out of the copy. It exits with 1, but nothing
+says that the folder has more shards than the manifest, so the user would blame the discs.
+
+**4. The copy of a private archive can be read by anyone.** After `chmod -R go= discs`, and with the
+usual umask, the copy's folder has mode 755 and its shards have 644.
+
+**5. `encode` trusts the size that a file reports.** `encode /proc/version` makes an empty archive,
+with exit 0. No file of scans is likely to be like that.
