@@ -760,14 +760,21 @@ test "with more missing than that, they're zeros and the rest is copied" with sc
   })
 }
 
-fn expect_refused_as_failed_copy(folder: Str) {
+fn expect_refused(folder: Str, message: Str) {
   for command in ["repair {folder}", "age {folder} data-000"] {
-    expect run_command("{command} --out refused") == trouble(
-      "damage-map.tsv lists unrepaired damage: "
-        + "repair from the originals, or remove the map to go on anyway"
-    )
+    expect run_command("{command} --out refused") == trouble(message)
     expect not has_folder("refused")
   }
+}
+
+const map_advice = "repair from the originals, or remove the map to go on anyway"
+
+fn expect_refused_as_failed_copy(folder: Str) {
+  expect_refused(folder, "damage-map.tsv lists unrepaired damage: {map_advice}")
+}
+
+fn expect_refused_as_spoiled_map(folder: Str) {
+  expect_refused(folder, "damage-map.tsv can't be read as a damage map: {map_advice}")
 }
 
 fn has_folder(name: Str) -> Bool {
@@ -823,6 +830,54 @@ test "any line that's unrepaired gets a copy refused, and no other line matters"
       expect shards("fixed") == shards("sound")
       age("aged data-000 --out older")
     }
+  })
+}
+
+const map_header = "shard\tstart\tend\tcount\tfault\tstatus"
+
+fn as_utf16(ascii: Str) -> List<u8> {
+  concat([[0xff, 0xfe], ascii.bytes.flat_map(byte => copy [byte, 0][..])])
+}
+
+test "a failed copy is still refused once its map is spoiled" with scenarios {
+  with_shards(["sutra", "", "", ""], () => {
+    expect run_command("repair aged --out fixed").exit_code == 1
+    map = read_file("fixed/damage-map.tsv") else panic("there's no damage map")
+    spoiled = [
+      as_utf16(map),
+      map.replace("unrepaired", `"unrepaired"`).into_bytes(),
+      map.replace("\n", "\r").into_bytes(),
+      concat([map_header, "\ndata-001\t0\t5\t5\tmis"]),
+      List<u8>(),
+    ]
+
+    for bytes in spoiled {
+      write_file("fixed/damage-map.tsv", bytes)
+      expect_refused_as_spoiled_map("fixed")
+    }
+  })
+}
+
+// To the next LF, all of this map is a header with further fields.
+test "a column of notes doesn't hide a failed copy's lines when they end in CR" with scenarios {
+  with_archive(10, () => {
+    write_file(
+      "sound/damage-map.tsv",
+      "{map_header}\tnotes\rdata-001\t0\t5\t5\tmissing\tunrepaired\t\r",
+    )
+    expect_refused_as_failed_copy("sound")
+  })
+}
+
+test "a map may have notes, CR LF, a byte order mark and no last newline" with scenarios {
+  with_shards(["ZZZZZ", "eeeee", "KKKKK", "00000", "-----", "iiiii"], () => {
+    write_file("aged/damage-map.tsv", concat([
+      "\u{feff}{map_header}\tnotes\r\n",
+      "data-000\t1\t2\t1\twrong\trepaired\tseen\r\n\r\n",
+      "parity-001\t3\t5\t2\tmissing\tless-certain",
+    ]))
+    expect run_command("repair aged --out fixed")
+      == CommandResult { stdout: "No damage was found.\n" }
   })
 }
 
