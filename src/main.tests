@@ -801,38 +801,6 @@ test "a copy that couldn't be repaired is refused, until its map is removed" wit
   })
 }
 
-test "any line that's unrepaired gets a copy refused, and no other line matters" (seed: u32)
-    with scenarios {
-  var rng = random.new(seed)
-  statuses = ["repaired", "less-certain", "unchecked", "doubtful"]
-  var lines = List.filled_by([0, 3, 3000][rng.below(3)], at => {
-    "data-001\t{at}\t{at + 1}\t1\twrong\t{statuses[rng.below(4)]}"
-  })
-
-  if rng.chance(0.3) { lines.push("a note about the unrepaired discs") }
-  has_failed = rng.chance(0.5)
-  if has_failed {
-    at = [0, rng.below(lines.size + 1), lines.size][rng.below(3)]
-    lines.insert(at, "data-000\t0\t10\t10\tmissing\tunrepaired")
-  }
-
-  // An editor may have changed the line endings, or dropped the last.
-  ending = if rng.chance(0.5) { "\n" } else { "\r\n" }
-  map = lines.join(ending) + if rng.chance(0.5) { ending } else { "" }
-  with_archive(10, () => {
-    age("sound data-001 --length {rng.below(3)} --out aged")
-    without_map = run_command("repair aged --out plain")
-    write_file("aged/damage-map.tsv", map)
-    if has_failed {
-      expect_refused_as_failed_copy("aged")
-    } else {
-      expect run_command("repair aged --out fixed") == without_map
-      expect shards("fixed") == shards("sound")
-      age("aged data-000 --out older")
-    }
-  })
-}
-
 const map_header = "shard\tstart\tend\tcount\tfault\tstatus"
 
 fn as_utf16(ascii: Str) -> List<u8> {
@@ -878,6 +846,97 @@ test "a map may have notes, CR LF, a byte order mark and no last newline" with s
     ]))
     expect run_command("repair aged --out fixed")
       == CommandResult { stdout: "No damage was found.\n" }
+  })
+}
+
+// The lines of a map that lists no unrepaired damage. Some may be empty, or have notes.
+fn any_clear_map(edit rng: random.Rng) -> List<Text> {
+  statuses = ["repaired", "less-certain", "unchecked", "doubtful"]
+  notes = ["", "", "\t", "\tunrepaired", "\tsee\rbelow\tdisc 2"]
+  var lines: List<Text> = [map_header + notes[rng.below(5)]]
+  for at in 0..[0, 3, 3000][rng.below(3)] {
+    if rng.chance(0.1) { lines.push("") }
+    lines.push("data-001\t{at}\t{at + 1}\t1\twrong\t{statuses[rng.below(4)]}{notes[rng.below(5)]}")
+  }
+
+  lines
+}
+
+// An editor may add a byte order mark, change the line endings, or drop the last.
+fn as_saved(lines: [Text], edit rng: random.Rng) -> Text {
+  mark = if rng.chance(0.3) { "\u{feff}" } else { "" }
+  ending = if rng.chance(0.5) { "\n" } else { "\r\n" }
+  mark + lines.join(ending) + if rng.chance(0.5) { ending } else { "" }
+}
+
+fn any_later_place(lines: [Text], edit rng: random.Rng) -> Int {
+  [1, rng.between(1, lines.size), lines.size][rng.below(3)]
+}
+
+test "a map that lists no unrepaired damage makes no difference" (seed: u32) with scenarios {
+  var rng = random.new(seed)
+  map = as_saved(any_clear_map(edit rng), edit rng)
+  with_archive(10, () => {
+    age("sound data-001 --length {rng.below(3)} --out aged")
+    without_map = run_command("repair aged --out plain")
+    write_file("aged/damage-map.tsv", map)
+    expect run_command("repair aged --out fixed") == without_map
+    expect shards("fixed") == shards("sound")
+    age("aged data-000 --out older")
+  })
+}
+
+// Cuts the line short, or drops, adds or replaces one of its bytes.
+fn garbled(line: Str, from: Size, edit rng: random.Rng) -> Text {
+  at = rng.between(from, line.size - 1)
+  other = ["\"", " ", "\r", "\0", "X", ","][rng.below(6)]
+  line[..at] + ["", line[at + 1..], other + line[at..], other + line[at + 1..] + " "][rng.below(4)]
+}
+
+test "one line that's unrepaired or can't be read gets a copy refused" (seed: u32) with scenarios {
+  var rng = random.new(seed)
+  var lines = any_clear_map(edit rng)
+  (at, fields) = (any_later_place(lines, edit rng), "data-000\t0\t10\t10\tmissing\t")
+  kind = rng.below(6)
+  match kind {
+    0 => lines.insert(at, fields + "unrepaired" + ["", "\trepaired"][rng.below(2)])
+    1 => lines.insert(at, garbled(fields + "doubtful", fields.size, edit rng))
+    2 => lines.insert(at, fields[..rng.between(1, fields.size)])
+    3 => lines.insert(at, ["a note about the repaired discs", " ", map_header][rng.below(3)])
+    4 => lines[0] = garbled(map_header, 0, edit rng)
+    else => if rng.chance(0.5) { _ = lines.remove(0) } else { lines.insert(0, "") }
+  }
+
+  map = as_saved(lines, edit rng)
+  with_archive(10, () => {
+    write_file("sound/damage-map.tsv", map)
+    if kind == 0 {
+      expect_refused_as_failed_copy("sound")
+    } else {
+      expect_refused_as_spoiled_map("sound")
+    }
+  })
+}
+
+// This doesn't go by the rule for maps, but by what a spreadsheet or a failing disc might do.
+test "however its map is saved again, a failed copy never passes" (seed: u32) with scenarios {
+  var rng = random.new(seed)
+  var lines = any_clear_map(edit rng).first_items(5).map(line => line.replace("\r", " "))
+  lines.insert(any_later_place(lines, edit rng), "unknown\t0\t10\t10\tunresolved\tunrepaired")
+  (quote, separator) = (["", "", "", "\""][rng.below(4)], ["\t", "\t", "\t", ","][rng.below(4)])
+  ending = ["", "\t", "\tseen"][rng.below(3)] + ["\n", "\r\n", "\r", "\n\r", "\r\r\n"][rng.below(5)]
+  var text = ""
+  for line in lines {
+    fields =
+      line.split('\t').map(field => if rng.chance(0.5) { quote + field + quote } else { field })
+    text += fields.join(separator) + ending
+  }
+
+  with_archive(10, () => {
+    write_file("sound/damage-map.tsv", if rng.chance(0.2) { as_utf16(text) } else { text.bytes })
+    outcome = run_command("repair sound --out fixed")
+    expect outcome.exit_code == 2 and outcome.stderr.contains(map_advice)
+    expect outcome.stdout == "" and not has_folder("fixed")
   })
 }
 
