@@ -28,7 +28,8 @@ None.
 4. Such a repair is always labeled as less certain.
 5. The damage map accounts for every byte that was changed, and every column that still fails.
 6. A larger archive takes no more memory.
-7. A copy whose map lists unrepaired damage is never reported as sound or repaired.
+7. A folder's map is accepted only if it can be read through, and lists no unrepaired damage. So a
+   copy whose map lists some is never reported as sound or repaired.
 8. The search never leaves a column unresolved that `--whole-windows` would resolve, and never
    labels one `repaired`.
 9. It gives a column other bytes than `--whole-windows` would only if they're an agreeing stretch's
@@ -74,9 +75,10 @@ None.
   the only message says to copy the file in. A link that stays inside is followed. An absolute one
   only counts as inside if it begins with the folder's real path, or with the absolute path that was
   given for it.
-- A damage-map.tsv that has an `unrepaired` line, or is there but can't be read, stops `repair` and
-  `age`, even if it's a link to nothing. A line's status is its sixth field, and lines that have
-  none are passed over.
+- A damage-map.tsv that's there but can't be opened or read is refused like a spoiled one, even if
+  it's a link to nothing.
+- A further field of a map may hold a CR. But if six or more fields follow one, they count as a line
+  too, since a map with a column of notes and CR line ends would otherwise be all header (rule 7).
 - An archive is refused if no shard has the size that archive.json implies, or if more shards share
   one longer size, as when most were padded. Missing and empty shards don't count against that size.
 - The repaired copy has every shard, even the sound ones. It can't be inside the archive.

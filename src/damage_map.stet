@@ -1,4 +1,5 @@
 // The damage map, which has a line for each shard that's at fault in each damaged region.
+import io
 import ./archive { shard_name }
 import ./code { Code, Shard, max_shards }
 import ./matrix { Matrix, is_rising }
@@ -6,7 +7,7 @@ import ./parity { is_among }
 import ./window { Repair, Verdict }
 
 pub const file_name = "damage-map.tsv"
-pub const header = "shard\tstart\tend\tcount\tfault\tstatus\n"
+pub const header = "shard\tstart\tend\tcount\tfault\tstatus"
 
 pub type Fault =
   | wrong(Shard)    // bytes that the repair changed
@@ -315,8 +316,42 @@ pub fn DamageMap.lines_of(self, region: Region) -> Text {
   lines
 }
 
-// Whether a line of a map's file has the status "unrepaired".
-pub fn is_unrepaired(line: [u8]) -> Bool { line.split('\t').get(5) == "unrepaired".bytes }
+// Why a map's file doesn't show that its folder is free of unrepaired damage.
+pub table Objection | message: LogLine {
+  unrepaired        | "lists unrepaired damage"
+  unreadable        | "can't be read as a damage map"
+}
+
+// Fails with an Objection unless the whole file is understood, and lists no unrepaired damage.
+pub fn check_file(file: io.File) {
+  var has_header = false
+  file.each_line(line => {
+    if not has_header {
+      if line.strip_prefix(header) is not some([] | ['\t', ..]) { fail Objection.unreadable }
+      has_header = true
+    } else if not line.is_empty() {
+      check_status(status_in(line) else fail Objection.unreadable)
+    }
+
+    // If the lines end in CR alone, all the others would pass for the first one's further fields.
+    rest = line.cut('\r').1 else return
+    for hidden in rest.split('\r') {
+      if status_in(hidden) is some(status) { check_status(status) }
+    }
+  })
+
+  if not has_header { fail Objection.unreadable }
+}
+
+fn status_in(line: [u8]) -> [u8]? { line.split('\t').get(5) }
+
+fn check_status(status: [u8]) {
+  match status {
+    "repaired" | "less-certain" | "unchecked" | "doubtful" => {}
+    "unrepaired" => fail Objection.unrepaired
+    else => fail Objection.unreadable
+  }
+}
 
 // Whether a line that `lines_of` wrote has the status "doubtful" or "unrepaired".
 pub fn is_suspect(line: [u8]) -> Bool {

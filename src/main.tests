@@ -953,7 +953,8 @@ test "a map that can't be read stops the run" with scenarios {
   command = each("repair sound", "age sound data-000")
   with_archive(10, () => {
     write_file("sound/damage-map.tsv/inside", "")
-    expect run_command("{command} --out fixed") == trouble(`"sound/damage-map.tsv": it's a folder`)
+    expect run_command("{command} --out fixed")
+      == trouble(`"sound/damage-map.tsv": it's a folder: ` + map_advice)
     expect not has_folder("fixed")
   })
 }

@@ -29,11 +29,13 @@ pub fn refuse_failed_copy(folder: Path) {
   path = archive.path_in(folder, damage_map.file_name)
   if file_details.metadata(path, follow: false) is none { return }
 
-  archive.open_regular_file(path).each_line(line => {
-    if damage_map.is_unrepaired(line) {
-      fail error.other("damage-map.tsv lists unrepaired damage: {failed_copy_advice}")
+  damage_map.check_file(archive.open_regular_file(path)) catch e {
+    match e {
+      damage_map.Objection(objection) =>
+        fail error.other("damage-map.tsv {objection.message}: {failed_copy_advice}")
+      io.Error(problem) => fail error.other("{problem}: {failed_copy_advice}")
     }
-  })
+  }
 }
 
 pub fn repair_archive(
@@ -356,7 +358,7 @@ type MapFile { map: DamageMap, file: io.File, size: Size = 0 }
 
 fn MapFile.create(draft: Draft, code: Code) -> MapFile {
   var created = MapFile { map: DamageMap(code), file: draft.create_file(damage_map.file_name) }
-  created.write(damage_map.header)
+  created.write("{damage_map.header}\n")
   created
 }
 
