@@ -1002,6 +1002,22 @@ test "a manifest that's invalid, or that no shard agrees with, is refused" with 
   })
 }
 
+fn expect_refused_for_uncounted(folder: Str, name: Str) {
+  expect_refused(folder, "archive.json doesn't count {name}, which is in the folder")
+}
+
+fn write_manifest(folder: Str, data_shards: ShardCount, parity_shards: ShardCount, size: Size) {
+  manifest = Manifest { code: Code { data_shards, parity_shards }, content_bytes: size }
+  write_file("{folder}/archive.json", json.encode(manifest))
+}
+
+test "a manifest that counts too few parity shards is refused" with scenarios {
+  with_shards(["ZZZZZ", "eeeee", "KKKKK", "00000", "-----", "iiiii"], () => {
+    write_manifest("aged", 2, 2, 10)
+    expect_refused_for_uncounted("aged", "parity-002")
+  })
+}
+
 test "a disc from a smaller archive doesn't get the other shards cut short" with scenarios {
   with_archive(100, () => {
     write_file("note", "eight by")
