@@ -844,6 +844,7 @@ test "a map may have notes, CR LF, a byte order mark and no last newline" with s
       "data-000\t1\t2\t1\twrong\trepaired\tseen\r\n\r\n",
       "parity-001\t3\t5\t2\tmissing\tless-certain",
     ]))
+    for name in ["parity-004.bak", "data-2"] { write_file("aged/{name}", "x") }
     expect run_command("repair aged --out fixed")
       == CommandResult { stdout: "No damage was found.\n" }
   })
@@ -1015,6 +1016,58 @@ test "a manifest that counts too few parity shards is refused" with scenarios {
   with_shards(["ZZZZZ", "eeeee", "KKKKK", "00000", "-----", "iiiii"], () => {
     write_manifest("aged", 2, 2, 10)
     expect_refused_for_uncounted("aged", "parity-002")
+  })
+}
+
+test "whatever the manifest counts, no shard is silently left out" (seed: u32) with scenarios {
+  var rng = random.new(seed)
+  (data_shards, parity_shards) = (rng.between(1, 6), rng.between(1, 6))
+  with_archive(10, () => {
+    write_manifest("sound", data_shards, parity_shards, [40, 10 * data_shards][rng.below(2)])
+    lost = rng.sample(names, rng.below(3))
+    for name in lost { remove_file("sound/{name}") }
+
+    present = names.filter(name => not lost.has(name))
+    counted = names[..min(data_shards, 4)] + names[4..4 + min(parity_shards, 4)]
+    if present.first_where(name => not counted.has(name)) is some(first) {
+      expect_refused_for_uncounted("sound", first)
+    } else {
+      outcome = run_command("repair sound --out fixed")
+      expect not outcome.stderr.contains("doesn't count")
+      expect outcome.exit_code == 2 or present.all(name => shard("fixed", name).size == 10)
+    }
+  })
+}
+
+test "only a name that's exactly a shard's counts, whatever it holds" (seed: u32) with scenarios {
+  var rng = random.new(seed)
+  others = [
+    "parity-004.bak", "data-2", "data-04", "data-0004", "data-", "data-+04", "data-00a", "data- 04",
+    "Data-004", "data_004", "data004", "old-data-004", "parity-data-004", "parity-٠٤", "spare-004",
+  ]
+
+  uncounted = List.filled_by(rng.below(3), _ => {
+    number = [4, 255, 999, rng.between(4, 999)][rng.below(4)]
+    "{["data", "parity"][rng.below(2)]}-{number.zero_pad(3)}"
+  })
+
+  with_archive(10, () => {
+    for name in rng.sample(others, 5) { write_file("sound/{name}", "x") }
+    for name in Set.of(uncounted) {
+      match rng.below(3) {
+        0 => write_file("sound/{name}", rng.bytes(10 * rng.below(2)))
+        1 => write_file("sound/{name}/inside", "")
+        else => file_details.make_symlink("nothing", "sound/{name}")
+      }
+    }
+
+    if uncounted.min() is some(first) {
+      expect_refused_for_uncounted("sound", first)
+    } else {
+      expect run_command("repair sound --out fixed")
+        == CommandResult { stdout: "No damage was found.\n" }
+      age("sound data-000 --out aged")
+    }
   })
 }
 
