@@ -79,6 +79,9 @@ None.
   it's a link to nothing.
 - A further field of a map may hold a CR. But if six or more fields follow one, they count as a line
   too, since a map with a column of notes and CR line ends would otherwise be all header (rule 7).
+- A name that archive.json doesn't count is refused even if it's an empty file, a folder or a link
+  to nothing, and before the shards' sizes or the map are looked at. So an archive's folder has to
+  be one that can be listed.
 - An archive is refused if no shard has the size that archive.json implies, or if more shards share
   one longer size, as when most were padded. Missing and empty shards don't count against that size.
 - The repaired copy has every shard, even the sound ones. It can't be inside the archive.

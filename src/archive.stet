@@ -35,6 +35,12 @@ pub fn shard_named(code: Code, name: Str) -> Shard? {
   none
 }
 
+fn is_shard_name(name: Str) -> Bool {
+  name.cut('-') is ("data" | "parity", some(digits))
+    and digits.size == 3
+    and digits.bytes.all(byte => byte.is_digit())
+}
+
 // An archive that's open for reading. A shard that has no file counts as an empty one.
 pub type Source {
   pub readonly manifest: Manifest,
@@ -56,6 +62,13 @@ pub fn Source.open(folder: Path) -> Source {
     fail error.other("archive.json isn't valid: {problem}")
   }
 
+  // With too low a count, sound shards would fail the wrong code's checks, and be "repaired".
+  for name in io.list_names(folder) {
+    if is_shard_name(name) and shard_named(manifest.code, name) is none {
+      fail error.other("archive.json doesn't count {name}, which is in the folder")
+    }
+  }
+
   var shards = List<io.File?>(), sizes = List<Size>()
   for shard in 0..manifest.code.shard_count() {
     file = open_if_present(path_in(folder, shard_name(manifest.code, shard)))
@@ -63,8 +76,8 @@ pub fn Source.open(folder: Path) -> Source {
     shards.push(file)
   }
 
-  // The manifest has no parity, so the shards' sizes are all that vouches for it. An empty shard
-  // has no say against the others, since it may just be missing.
+  // The manifest has no parity, so the shards' sizes are all that vouches for its size. An empty
+  // shard has no say against the others, since it may just be missing.
   implied = manifest.shard_bytes()
   if not sizes.has(implied) {
     fail error.other("no shard has the {implied} bytes that archive.json implies")
