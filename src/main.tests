@@ -760,6 +760,21 @@ test "with more missing than that, they're zeros and the rest is copied" with sc
   })
 }
 
+test "unresolved columns have one total, whether too much was wrong or missing" with scenarios {
+  with_archive(1200, () => {
+    age("sound {names[..5].join(" ")} --start 100 --length 50 --out aged")
+    for name in names[..5] { write_file("aged/{name}", shard("aged", name)[..200]) }
+    expect run_command("repair aged --out fixed") == unrepaired([
+      "data-000: 1,000 missing bytes, unrepaired",
+      "data-001: 1,000 missing bytes, unrepaired",
+      "data-002: 1,000 missing bytes, unrepaired",
+      "data-003: 1,000 missing bytes, unrepaired",
+      "parity-000: 1,000 missing bytes, unrepaired",
+      "unknown: 1,050 unresolved columns, unrepaired",
+    ])
+  })
+}
+
 fn expect_refused(folder: Str, message: Str) {
   for command in ["repair {folder}", "age {folder} data-000"] {
     expect run_command("{command} --out refused") == trouble(message)
