@@ -1238,6 +1238,8 @@ fn expect_outcome(archive: Archive, options: Str, expected: Outcome) {
       copies = shard_names.map(name => shard("fixed", name))
       expect Outcome { exit_code, shards: copies, map_lines: map_lines() } == expected
 
+      printed = plain.stdout.lines().map(line => copy line)
+      expect printed[..printed.size - 1] == run_model.totals_of(expected.map_lines)
       expect listed == with_list(plain, archive.suspect_lines(expected.map_lines))
       for name in shard_names + ["damage-map.tsv", "archive.json"] {
         expect shard("listed", name) == shard("fixed", name)
@@ -1263,7 +1265,7 @@ fn with_list(plain: CommandResult, suspect_lines: [Text]) -> CommandResult {
   CommandResult { ..plain, stdout }
 }
 
-test "a whole run's copy, map, suspect list and exit code are the model's" (seed: u32)
+test "a whole run's copy, map, totals, suspect list and exit code are the model's" (seed: u32)
     with scenarios {
   var rng = random.new(seed)
   _ = expect_as_modeled(any_archive(0, edit rng), any_window(edit rng))

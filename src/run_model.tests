@@ -229,6 +229,26 @@ fn Finding.line(self) -> Text {
   "{@shard} {@offsets[0]} {@offsets[@offsets.size - 1] + 1} {@offsets.size} {@fault} {@status}"
 }
 
+// The totals of a run that wrote this map, in the order of the shards and then of README.md's
+// table.
+pub fn totals_of(map_lines: [Text]) -> List<Text> {
+  statuses = ["repaired", "less-certain", "unchecked", "doubtful", "unrepaired"]
+  var sums = Map<(Text, Text, Text), Int>()
+  for line in map_lines {
+    [shard, _, _, count, fault, status] = line.words().list() else panic("a line has six fields")
+    sums.get_or_insert((shard, fault, status), 0) += number_in(count)
+  }
+
+  sums.entry_list()
+    .sorted_by(sum => (copy sum.key.0, statuses.find(sum.key.2) else panic("it's a status")))
+    .map(sum => {
+      (shard, fault, status) = sum.key
+      unit = (if shard == "unknown" { "column" } else { "byte" })
+        + if sum.value > 1 { "s" } else { "" }
+      "{shard}: {sum.value.with_commas()} {fault} {unit}, {status}"
+    })
+}
+
 // What --list-suspect adds to the output of a run that wrote this map.
 pub fn Archive.suspect_lines(self, map_lines: [Text]) -> List<Text> {
   var columns = Set<Int>()
@@ -244,7 +264,7 @@ pub fn Archive.suspect_lines(self, map_lines: [Text]) -> List<Text> {
     .map(run => "suspect: {run[0]} up to {run[0] + run.size}")
 }
 
-fn number_in(word: Str) -> Int { word.to_int() else panic("an offset is a number") }
+fn number_in(word: Str) -> Int { word.to_int() else panic("the field is a number") }
 
 fn exit_code_for(statuses: [Text]) -> Int {
   if statuses.any(status => status is "doubtful" | "unrepaired") { return 1 }
