@@ -15,26 +15,37 @@ pub type Fault =
   | surplus(Shard)  // bytes past where the shard should end, which the copy leaves out
   | unresolved      // columns that couldn't be made to check, with no shard to blame
 
-table status_of(fault: Fault, verdict: Verdict) -> Str {
-  :unresolved | _             => "unrepaired"
-  _           | :repaired     => "repaired"
-  _           | :less_certain => "less-certain"
-  _           | :unchecked    => "unchecked"
-  _           | :doubtful     => "doubtful"
-  _           | :lost         => "unrepaired"
+pub table Status | word: Str {
+  repaired       | "repaired"
+  less_certain   | "less-certain"
+  unchecked      | "unchecked"
+  doubtful       | "doubtful"
+  unrepaired     | "unrepaired"
+}
+
+table status_of(verdict: Verdict) -> Status {
+  :repaired     => :repaired
+  :less_certain => :less_certain
+  :unchecked    => :unchecked
+  :doubtful     => :doubtful
+  :lost         => :unrepaired
 }
 
 // No line says "repaired" of anything but a repair within the ordinary limit.
-claim every fault: Fault {
-  every verdict: Verdict {
-    if status_of(fault, verdict) == "repaired" { verdict is :repaired and fault is not :unresolved }
-  }
+claim every verdict: Verdict {
+  (status_of(verdict).word == "repaired") == (verdict is :repaired)
 }
 
-// The fault is at `count` of the offsets from `start` up to `end`, including the first and last.
-data Entry { fault: Fault, start: Size, end: Size, count: Size }
+// All that a line says of the offsets that it counts. The totals have one line for each label.
+pub data Label { fault: Fault, status: Status }
 
-// One window or a part of one, or a run of those that have the same faults and verdict.
+pub const unresolved = Label { fault: :unresolved, status: :unrepaired }
+
+// The label is true of `count` of the offsets from `start` up to `end`, including the first and
+// last.
+data Entry { label: Label, start: Size, end: Size, count: Size }
+
+// One window or a part of one, or a run of those that have the same labels and verdict.
 pub type Region { start: Size, end: Size, pub readonly verdict: Verdict, entries: List<Entry> }
   claim @start <= @end
   claim every entry in @entries { @start <= entry.start <= entry.end <= @end }
@@ -42,33 +53,34 @@ pub type Region { start: Size, end: Size, pub readonly verdict: Verdict, entries
 // A region has up to one line for each shard, and one for its unresolved columns.
 pub fn max_region_lines(code: Code) -> Size { code.shard_count() + 1 }
 
-// Whether a line of the region has this fault, and this offset in its range.
-pub spec fn Region.covers(self, fault: Fault, offset: Int) -> Bool {
-  is_covered(@entries, fault, offset)
+// Whether a line of the region has this label, and this offset in its range.
+pub spec fn Region.covers(self, label: Label, offset: Int) -> Bool {
+  is_covered(@entries, label, offset)
 }
 
-spec fn is_covered(entries: [Entry], fault: Fault, offset: Int) -> Bool {
-  any entry in entries { entry.fault == fault and entry.start <= offset < entry.end }
+spec fn is_covered(entries: [Entry], label: Label, offset: Int) -> Bool {
+  any entry in entries { entry.label == label and entry.start <= offset < entry.end }
 }
 
-// How many times the region's lines say that this fault was found.
-pub spec fn Region.count_of(self, fault: Fault) -> Int { count_in(@entries, fault) }
+// How many offsets the region's lines with this label count.
+pub spec fn Region.count_of(self, label: Label) -> Int { count_in(@entries, label) }
 
-spec fn count_in(entries: [Entry], fault: Fault) -> Int {
-  entries.sum(entry => if entry.fault == fault { entry.count } else { 0 })
+spec fn count_in(entries: [Entry], label: Label) -> Int {
+  entries.sum(entry => if entry.label == label { entry.count } else { 0 })
 }
 
 spec fn differences(before: [u8], after: [u8]) -> Int {
   range_list(0, before.size).count(i => before.get(i) != after.get(i))
 }
 
-// How many times a window's repair really has this fault.
-spec fn true_count(fault: Fault, missing: [Shard], found: Matrix, repair: Repair) -> Int {
-  match fault {
+// How many offsets of a window's repair this label is really true of.
+spec fn true_count(label: Label, missing: [Shard], found: Matrix, repair: Repair) -> Int {
+  if label == unresolved { return repair.failing_columns.size }
+  if label.status != status_of(repair.verdict) { return 0 }
+  match label.fault {
     :wrong(shard) if shard < found.height and not is_among(shard, missing) =>
       differences(found.across(shard), repair.shards.across(shard))
     :missing(shard) if shard < found.height and is_among(shard, missing) => found.width
-    :unresolved => repair.failing_columns.size
     else => 0
   }
 }
@@ -82,19 +94,23 @@ pub spec fn Region.covers_shard(
   before: u8,
   after: u8,
 ) -> Bool {
-  covers_byte(@entries, shard, missing, offset, before, after)
+  covers_byte(@entries, status_of(@verdict), shard, missing, offset, before, after)
 }
 
 spec fn covers_byte(
   entries: [Entry],
+  status: Status,
   shard: Shard,
   missing: [Shard],
   offset: Int,
   before: u8,
   after: u8,
 ) -> Bool {
-  if is_among(shard, missing) { return is_covered(entries, :missing(shard), offset) }
-  before == after or is_covered(entries, :wrong(shard), offset)
+  if is_among(shard, missing) {
+    return is_covered(entries, Label { fault: :missing(shard), status }, offset)
+  }
+
+  before == after or is_covered(entries, Label { fault: :wrong(shard), status }, offset)
 }
 
 spec fn is_before(fault: Fault, end: Int) -> Bool {
@@ -122,33 +138,35 @@ pub fn Region.of_repair(start: Size, missing: [Shard], found: Matrix, repair: Re
     }
   }
 
-  claim every column in repair.failing_columns { result.covers(:unresolved, start + column) }
+  claim every column in repair.failing_columns { result.covers(unresolved, start + column) }
 
   // The counts are exact, so no sound shard is blamed.
-  claim every fault: Fault {
-    result.count_of(fault) == true_count(fault, missing, found, repair)
+  claim every label: Label {
+    result.count_of(label) == true_count(label, missing, found, repair)
   }
 
-  end = start + found.width
+  (end, status) = (start + found.width, status_of(repair.verdict))
   var entries = List<Entry>()
   for shard in 0..found.height {
-    invariant every fault: Fault {
-      count_in(entries, fault)
-        == if is_before(fault, shard) { true_count(fault, missing, found, repair) } else { 0 }
+    invariant every label: Label {
+      count_in(entries, label)
+        == if is_before(label.fault, shard) { true_count(label, missing, found, repair) } else { 0 }
     }
 
     proof matrix.row_holds(found, shard)
     if missing.has(Shard(shard)) {
-      entries.push(Entry { fault: :missing(shard), start, end, count: found.width })
+      label = Label { fault: :missing(shard), status }
+      entries.push(Entry { label, start, end, count: found.width })
     } else if found.row(shard) != repair.shards.row(shard) {
-      entries.push(changes_to(shard, start, found.row(shard), repair.shards.row(shard)))
+      label = Label { fault: :wrong(shard), status }
+      entries.push(changes_to(label, start, found.row(shard), repair.shards.row(shard)))
     }
   }
 
   failing = repair.failing_columns
   if failing.first() is some(first) and failing.last() is some(last) {
     entries.push(Entry {
-      fault: :unresolved,
+      label: unresolved,
       start: start + first,
       end: start + last + 1,
       count: failing.size,
@@ -159,14 +177,15 @@ pub fn Region.of_repair(start: Size, missing: [Shard], found: Matrix, repair: Re
 }
 
 pub fn Region.of_surplus(shard: Shard, start: Size, end: Size) -> Region {
-  entry = Entry { fault: :surplus(shard), start, end, count: end - start }
+  label = Label { fault: :surplus(shard), status: :repaired }
+  entry = Entry { label, start, end, count: end - start }
   Region { start, end, verdict: :repaired, entries: [entry] }
 }
 
 // The two rows have to differ somewhere.
-simd fn changes_to(shard: Shard, start: Size, before: [u8], after: [u8]) -> Entry {
+simd fn changes_to(label: Label, start: Size, before: [u8], after: [u8]) -> Entry {
   require before.size == after.size
-  claim result.fault == :wrong(shard) and result.count == differences(before, after)
+  claim result.label == label and result.count == differences(before, after)
   claim start <= result.start < result.end <= start + before.size
   claim every i in 0..before.size {
     before[i] == after[i] or result.start <= start + i < result.end
@@ -176,7 +195,7 @@ simd fn changes_to(shard: Shard, start: Size, before: [u8], after: [u8]) -> Entr
   while before[first] == after[first] { first += 1 }
   while before[last] == after[last] { last -= 1 }
   for i, byte in before { count += Int(byte != after[i]) }
-  Entry { fault: :wrong(shard), start: start + first, end: start + last + 1, count }
+  Entry { label, start: start + first, end: start + last + 1, count }
 }
 
 fn Region.is_continued_by(self, next: Region) -> Bool {
@@ -184,24 +203,24 @@ fn Region.is_continued_by(self, next: Region) -> Bool {
     @end == next.start
       and @verdict == next.verdict
       and @entries.size == next.entries.size
-      and every i, entry in @entries { entry.fault == next.entries[i].fault }
+      and every i, entry in @entries { entry.label == next.entries[i].label }
   }
 
   @end == next.start
     and @verdict == next.verdict
-    and @entries.map(entry => entry.fault) == next.entries.map(entry => entry.fault)
+    and @entries.map(entry => entry.label) == next.entries.map(entry => entry.label)
 }
 
 fn Region.extend(edit self, next: Region) {
   proved require @is_continued_by(next)
   claim @verdict == (old self).verdict
-  claim every fault: Fault {
-    @count_of(fault) == (old self).count_of(fault) + next.count_of(fault)
+  claim every label: Label {
+    @count_of(label) == (old self).count_of(label) + next.count_of(label)
   }
 
-  claim every fault: Fault {
+  claim every label: Label {
     every offset: Int {
-      if (old self).covers(fault, offset) or next.covers(fault, offset) { @covers(fault, offset) }
+      if (old self).covers(label, offset) or next.covers(label, offset) { @covers(label, offset) }
     }
   }
 
@@ -210,14 +229,14 @@ fn Region.extend(edit self, next: Region) {
     invariant @start == (old self).start and @end == next.end and @verdict == next.verdict
     invariant @entries.size == next.entries.size
     invariant every i, was in (old self).entries {
-      @entries[i].fault == was.fault
+      @entries[i].label == was.label
         and @entries[i].start == was.start
         and @entries[i].end == (if i < index { next.entries[i].end } else { was.end })
         and @entries[i].count == was.count + if i < index { next.entries[i].count } else { 0 }
     }
 
-    invariant every fault: Fault {
-      @count_of(fault) == (old self).count_of(fault) + count_in(next.entries[..index], fault)
+    invariant every label: Label {
+      @count_of(label) == (old self).count_of(label) + count_in(next.entries[..index], label)
     }
 
     @entries[index].end = entry.end
@@ -229,72 +248,56 @@ fn Region.extend(edit self, next: Region) {
 pub type DamageMap {
   code: Code,
   pub readonly latest: Region? = none,
-  totals: Map<(Fault, Verdict), Size> = Map(),
+  totals: Map<Label, Size> = Map(),
 }
 
 pub fn DamageMap.new(code: Code) -> DamageMap { DamageMap { code } }
 
-spec fn covers_as(region: Region?, verdict: Verdict, fault: Fault, offset: Int) -> Bool {
-  region is some(lines) and lines.verdict == verdict and lines.covers(fault, offset)
+spec fn is_covered_by(region: Region?, label: Label, offset: Int) -> Bool {
+  region is some(lines) and lines.covers(label, offset)
 }
 
-spec fn count_as(region: Region?, verdict: Verdict, fault: Fault) -> Int {
-  if region is some(lines) and lines.verdict == verdict { lines.count_of(fault) } else { 0 }
+spec fn counted_by(region: Region?, label: Label) -> Int {
+  if region is some(lines) { lines.count_of(label) } else { 0 }
 }
 
-spec fn DamageMap.total(self, verdict: Verdict, fault: Fault) -> Int {
-  @totals.get((fault, verdict)) else 0
-}
+spec fn DamageMap.total(self, label: Label) -> Int { @totals.get(label) else 0 }
 
 // Takes the regions in order, and returns the latest one once it can't grow any more.
 pub fn DamageMap.add(edit self, take region: Region) -> Region? {
-  // Joining regions loses no offset, changes no count and changes no verdict.
-  claim every verdict: Verdict {
-    every fault: Fault {
-      every offset: Int {
-        if covers_as(old @latest, verdict, fault, offset)
-            or covers_as(old region, verdict, fault, offset) {
-          covers_as(result, verdict, fault, offset) or covers_as(@latest, verdict, fault, offset)
-        }
+  // Joining regions loses no offset, changes no count and changes no status.
+  claim every label: Label {
+    every offset: Int {
+      if is_covered_by(old @latest, label, offset) or (old region).covers(label, offset) {
+        is_covered_by(result, label, offset) or is_covered_by(@latest, label, offset)
       }
     }
   }
 
-  claim every verdict: Verdict {
-    every fault: Fault {
-      count_as(result, verdict, fault) + count_as(@latest, verdict, fault)
-        == count_as(old @latest, verdict, fault) + count_as(old region, verdict, fault)
-    }
+  claim every label: Label {
+    counted_by(result, label) + counted_by(@latest, label)
+      == counted_by(old @latest, label) + (old region).count_of(label)
   }
 
-  // The summary and the exit code go by the same faults as the lines.
-  claim every verdict: Verdict {
-    every fault: Fault {
-      @total(verdict, fault)
-        == (old self).total(verdict, fault) + count_as(old region, verdict, fault)
-    }
+  // The summary and the exit code go by the same labels as the lines.
+  claim every label: Label {
+    @total(label) == (old self).total(label) + (old region).count_of(label)
   }
 
-  claim every verdict: Verdict {
-    @has(verdict)
-      == ((old self).has(verdict)
-        or (verdict == (old region).verdict and not (old region).entries.is_empty()))
+  claim every status: Status {
+    @has(status) == ((old self).has(status) or has_status((old region).entries, status))
   }
 
   for index, entry in region.entries {
-    invariant every verdict: Verdict {
-      every fault: Fault {
-        @total(verdict, fault)
-          == (old self).total(verdict, fault)
-            + if verdict == region.verdict { count_in(region.entries[..index], fault) } else { 0 }
-      }
+    invariant every label: Label {
+      @total(label) == (old self).total(label) + count_in(region.entries[..index], label)
     }
 
-    invariant every verdict: Verdict {
-      @has(verdict) == ((old self).has(verdict) or (verdict == region.verdict and index > 0))
+    invariant every status: Status {
+      @has(status) == ((old self).has(status) or has_status(region.entries[..index], status))
     }
 
-    @totals.get_or_insert((entry.fault, region.verdict), 0) += entry.count
+    @totals.get_or_insert(entry.label, 0) += entry.count
   }
 
   if edit @latest is some(latest) and latest.is_continued_by(region) {
@@ -305,11 +308,15 @@ pub fn DamageMap.add(edit self, take region: Region) -> Region? {
   replace(edit @latest, region)
 }
 
+spec fn has_status(entries: [Entry], status: Status) -> Bool {
+  any entry in entries { entry.label.status == status }
+}
+
 pub fn DamageMap.lines_of(self, region: Region) -> Text {
   var lines = ""
   for entry in region.entries {
-    (shard, fault) = @words_for(entry.fault)
-    status = status_of(entry.fault, region.verdict)
+    (shard, fault) = @words_for(entry.label.fault)
+    status = entry.label.status.word
     lines.add("{shard}\t{entry.start}\t{entry.end}\t{entry.count}\t{fault}\t{status}\n")
   }
 
@@ -345,12 +352,9 @@ pub fn check_file(file: io.File) {
 
 fn status_in(line: [u8]) -> [u8]? { line.split('\t').get(5) }
 
-fn check_status(status: [u8]) {
-  match status {
-    "repaired" | "less-certain" | "unchecked" | "doubtful" => {}
-    "unrepaired" => fail Objection.unrepaired
-    else => fail Objection.unreadable
-  }
+fn check_status(word: [u8]) {
+  status = Status.all.first_where(known => known.word.bytes == word) else fail Objection.unreadable
+  if status is :unrepaired { fail Objection.unrepaired }
 }
 
 // Whether a line that `lines_of` wrote has the status "doubtful" or "unrepaired".
@@ -366,16 +370,18 @@ fn number_in(line: [u8], field: Size) -> Size? {
   Size.of(try digits.parse_digits(10))
 }
 
-pub fn DamageMap.has(self, verdict: Verdict) -> Bool { @totals.any((key, _) => key.1 == verdict) }
+pub fn DamageMap.has(self, status: Status) -> Bool {
+  @totals.any((label, _) => label.status == status)
+}
 
 // Returns a line for each total, in the order of the shards.
 pub fn DamageMap.summary(self) -> Text {
   var lines = ""
-  for key in @totals.keys().sorted_by(((fault, verdict)) => (place_of(fault), Int(verdict))) {
-    (shard, fault) = @words_for(key.0)
-    unit = if key.0 is :unresolved { "column" } else { "byte" }
-    amount = @totals[key].with_noun("{fault} {unit}", "{fault} {unit}s")
-    lines.add("{shard}: {amount}, {status_of(key.0, key.1)}\n")
+  for label in @totals.keys().sorted_by(key => (place_of(key.fault), Int(key.status))) {
+    (shard, fault) = @words_for(label.fault)
+    unit = if label.fault is :unresolved { "column" } else { "byte" }
+    amount = @totals[label].with_noun("{fault} {unit}", "{fault} {unit}s")
+    lines.add("{shard}: {amount}, {label.status.word}\n")
   }
 
   lines

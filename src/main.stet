@@ -4,11 +4,10 @@ import file_details
 import io
 import ./archive { Source }
 import ./code { Code, ShardCount, max_shards }
-import ./damage_map { DamageMap }
+import ./damage_map { DamageMap, Status }
 import ./repair
 import ./simulation
 import ./suspect
-import ./window { Verdict }
 
 // Nothing that exists can be overwritten, renamed or removed, since the only way left to get a file
 // that can be written is to create it.
@@ -70,13 +69,13 @@ fn open_to_copy(folder: Path, out: Path) -> Source {
   source
 }
 
-// The exit code and the last line of a repair, which go by its worst window.
+// The exit code and the last line of a repair, which go by its worst status.
 fn conclusion(map: DamageMap) -> (u8, Text) {
   // Only repairs within the ordinary limit count as success, and damage that's left always shows.
-  claim (result.0 == 0) == every verdict: Verdict { verdict is :repaired or not map.has(verdict) }
-  claim (result.0 == 1) == (map.has(:doubtful) or map.has(:lost))
+  claim (result.0 == 0) == every status: Status { status is :repaired or not map.has(status) }
+  claim (result.0 == 1) == (map.has(:doubtful) or map.has(:unrepaired))
 
-  if map.has(:doubtful) or map.has(:lost) {
+  if map.has(:doubtful) or map.has(:unrepaired) {
     (exit_unrepaired, "Some damage couldn't be repaired.")
   } else if map.has(:less_certain) or map.has(:unchecked) {
     (exit_less_certain, "Every column now checks, but some repairs are less certain.")

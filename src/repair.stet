@@ -125,7 +125,7 @@ spec fn describes(
 ) -> Bool {
   region.verdict.fits(code, missing, before, after)
     and region.verdict.restores(code, missing, before, after, is_lone)
-    and (code.is_sound(after) or region.covers(:unresolved, offset))
+    and (code.is_sound(after) or region.covers(damage_map.unresolved, offset))
     and every shard: Shard {
       shard >= min(before.size, after.size)
         or region.covers_shard(shard, missing, offset, before[shard], after[shard])
