@@ -464,7 +464,7 @@ test "where two bursts' answers tie, the column stays unresolved" with scenarios
   })
 }
 
-test "missing bytes are less certain in confirmed columns, and else doubtful" with scenarios {
+test "missing bytes are less certain, doubtful or unrepaired, as their columns are" with scenarios {
   contents = [
     "",
     "nnJ#%RUnnns|6WIlnnnnnnnnnn",
@@ -478,7 +478,8 @@ test "missing bytes are less certain in confirmed columns, and else doubtful" wi
   with_shards(contents, () => {
     expect run_command("repair aged --out fixed") == unrepaired([
       "data-000: 23 missing bytes, less-certain",
-      "data-000: 3 missing bytes, doubtful",
+      "data-000: 2 missing bytes, doubtful",
+      "data-000: 1 missing byte, unrepaired",
       "data-001: 10 wrong bytes, less-certain",
       "parity-000: 10 wrong bytes, less-certain",
       "parity-001: 10 wrong bytes, less-certain",
@@ -492,9 +493,41 @@ test "missing bytes are less certain in confirmed columns, and else doubtful" wi
     expect map_lines().filter(line => line.starts_with("data-000")) == [
       "data-000 0 2 2 missing doubtful",
       "data-000 2 15 13 missing less-certain",
-      "data-000 15 16 1 missing doubtful",
+      "data-000 15 16 1 missing unrepaired",
       "data-000 16 26 10 missing less-certain",
     ]
+  })
+}
+
+test "missing bytes that weren't rebuilt are unrepaired, amid doubtful ones" with scenarios {
+  contents = ["", "eee9t>eeeeee", "KKKRmSKKKKKK", "000nHy000000", "------------", "iiiiiiiiiiii"]
+  with_shards(contents, () => {
+    expect run_command("repair aged --out fixed") == unrepaired([
+      "data-000: 9 missing bytes, doubtful",
+      "data-000: 3 missing bytes, unrepaired",
+      "unknown: 3 unresolved columns, unrepaired",
+    ])
+
+    expect_mended_but_for([(3, 6)], "ZeK0-i")
+    expect map_lines()[..2]
+      == ["data-000 0 12 9 missing doubtful", "data-000 3 6 3 missing unrepaired"]
+    expect repair_and_list().stdout.contains("\nsuspect: 0 up to 24\n")
+  })
+}
+
+test "they share a total with those of columns that lack too many shards" with scenarios {
+  contents = ["", "eeeKn-eeee", "KKKa9bKKKK", "000p^\{0000", "----------", "iiiiiiiiiiii"]
+  with_shards(contents, () => {
+    write_manifest("aged", 2, 4, 24)
+    expect run_command("repair aged --out fixed") == unrepaired([
+      "data-000: 7 missing bytes, doubtful",
+      "data-000: 5 missing bytes, unrepaired",
+      "data-001: 2 missing bytes, unrepaired",
+      "parity-000: 2 missing bytes, unrepaired",
+      "parity-001: 2 missing bytes, unrepaired",
+      "parity-002: 2 missing bytes, unrepaired",
+      "unknown: 5 unresolved columns, unrepaired",
+    ])
   })
 }
 
