@@ -7,6 +7,7 @@ import server/scenarios {
   write_file,
 }
 import ./archive { Manifest }
+import ./model
 import ./run_model { Archive, Outcome }
 import ./samples { shuffled_shards, sound_shards, spoil_column }
 import ./matrix { Matrix }
@@ -1326,6 +1327,35 @@ test "they're the model's for every status, and for pooling with neighbors" with
 
   expect windows.any(window => window.used_margins and window.missing.is_empty())
   expect windows.any(window => window.used_margins and not window.missing.is_empty())
+}
+
+// This goes by the copy's bytes, and not by the model. Every column that's rebuilt checks.
+test "missing bytes are unrepaired just where the copy's columns still fail" (seed: u32)
+    with scenarios {
+  var rng = random.new(seed)
+  with_archive(60, () => {
+    order = rng.sample(names, 8)
+    start = rng.below(60)
+    age("sound {order[1..5].join(" ")} --start {start} --length {rng.below(60 - start)} --out aged")
+    size = rng.below(2) * rng.below(60)
+    write_file("aged/{order[0]}", shard("sound", order[0])[..size])
+    _ = run_command("repair aged --out fixed --window {any_window(edit rng)}")
+
+    copies = shards("fixed")
+    failing = List.filled_by(60 - size, i => size + i).filter(at => {
+      model.smallest_explanations([copies.map(bytes => bytes[at])], 4, []) != [[]]
+    })
+
+    var listed = List<Int>()
+    for line in map_lines().filter(line => line.ends_with("missing unrepaired")) {
+      [first, end, count] = line.words().filter_map(word => word.to_int()) else panic("bad line")
+      within = failing.filter(at => first <= at < end)
+      expect within.size == count and within.first() == first and within.last() == end - 1
+      listed += within
+    }
+
+    expect listed == failing
+  })
 }
 
 // Makes an archive with a burst that takes pooling, and a few columns elsewhere that each have one

@@ -30,6 +30,8 @@ data Stretch { first: Int, last: Int, culprits: List<Int> }
 
 data Finding { shard: Text, fault: Text, status: Text, offsets: List<Int> }
 
+const all_statuses: List<Text> = ["repaired", "less-certain", "unchecked", "doubtful", "unrepaired"]
+
 pub fn Archive.name_of(self, shard: Int) -> Text {
   data_shards = @files.size - @parity
   if shard < data_shards { "data-00{shard}" } else { "parity-00{shard - data_shards}" }
@@ -153,6 +155,10 @@ fn Window.status_at(self, at: Int) -> Text {
   if @confirmed.has(at) { "less-certain" } else { @status }
 }
 
+fn Window.byte_status_at(self, at: Int) -> Text {
+  if @unresolved.has(at) { "unrepaired" } else { @status_at(at) }
+}
+
 fn Archive.is_lone(self, found: [List<u8>], missing: [Int], index: Int) -> Bool {
   numbers(0, found.size)
     .filter(other => 1 <= (other - index).abs() <= 2 * @parity)
@@ -170,12 +176,12 @@ fn Archive.findings_in(self, window: Window, offsets: [Int]) -> List<Finding> {
   var findings = List<Finding>()
   for shard, file in @files {
     is_missing = window.missing.has(shard)
-    findings.push(Finding {
-      shard: @name_of(shard),
-      fault: if is_missing { "missing" } else { "wrong" },
-      status: window.status_at(offsets[0]),
-      offsets: offsets.filter(at => file.get(at) != window.columns[at - window.start][shard]),
-    })
+    altered = offsets.filter(at => file.get(at) != window.columns[at - window.start][shard])
+    (name, fault) = (@name_of(shard), if is_missing { "missing" } else { "wrong" })
+    for status in all_statuses {
+      labeled = altered.filter(at => status == window.byte_status_at(at))
+      findings.push(Finding { shard: name, fault, status, offsets: labeled })
+    }
   }
 
   unresolved = window.unresolved.filter(at => offsets.has(at))
@@ -232,7 +238,6 @@ fn Finding.line(self) -> Text {
 // The totals of a run that wrote this map, in the order of the shards and then of README.md's
 // table.
 pub fn totals_of(map_lines: [Text]) -> List<Text> {
-  statuses = ["repaired", "less-certain", "unchecked", "doubtful", "unrepaired"]
   var sums = Map<(Text, Text, Text), Int>()
   for line in map_lines {
     [shard, _, _, count, fault, status] = line.words().list() else panic("a line has six fields")
@@ -240,7 +245,7 @@ pub fn totals_of(map_lines: [Text]) -> List<Text> {
   }
 
   sums.entry_list()
-    .sorted_by(sum => (copy sum.key.0, statuses.find(sum.key.2) else panic("it's a status")))
+    .sorted_by(sum => (copy sum.key.0, all_statuses.find(sum.key.2) else panic("it's a status")))
     .map(sum => {
       (shard, fault, status) = sum.key
       unit = (if shard == "unknown" { "column" } else { "byte" })
