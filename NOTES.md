@@ -38,6 +38,7 @@ None.
 11. That option only adds its lines. The copy, the map, the exit code and the rest of the output
     stay as they are.
 12. The totals have one line for each shard, fault and status, equal to the sum of the map's counts.
+13. A missing byte is labeled `unrepaired` exactly when it wasn't rebuilt.
 
 ## Other rules
 - An archive is in the program's own format, and has at most 255 shards. The field's polynomial is

@@ -50,8 +50,8 @@ pub type Region { start: Size, end: Size, pub readonly verdict: Verdict, entries
   claim @start <= @end
   claim every entry in @entries { @start <= entry.start <= entry.end <= @end }
 
-// A region has up to one line for each shard, and one for its unresolved columns.
-pub fn max_region_lines(code: Code) -> Size { code.shard_count() + 1 }
+// A region has up to two lines for each shard, and one for its unresolved columns.
+pub fn max_region_lines(code: Code) -> Size { 2 * code.shard_count() + 1 }
 
 // Whether a line of the region has this label, and this offset in its range.
 pub spec fn Region.covers(self, label: Label, offset: Int) -> Bool {
@@ -75,17 +75,23 @@ spec fn differences(before: [u8], after: [u8]) -> Int {
 
 // How many offsets of a window's repair this label is really true of.
 spec fn true_count(label: Label, missing: [Shard], found: Matrix, repair: Repair) -> Int {
-  if label == unresolved { return repair.failing_columns.size }
-  if label.status != status_of(repair.verdict) { return 0 }
+  failing = repair.failing_columns.size
+  is_verdict = label.status == status_of(repair.verdict)
   match label.fault {
-    :wrong(shard) if shard < found.height and not is_among(shard, missing) =>
+    :wrong(shard) if is_verdict and shard < found.height and not is_among(shard, missing) =>
       differences(found.across(shard), repair.shards.across(shard))
-    :missing(shard) if shard < found.height and is_among(shard, missing) => found.width
+    :missing(shard) if shard < found.height and is_among(shard, missing) => (if is_verdict {
+      found.width - failing
+    } else {
+      0
+    }) + (if label.status is :unrepaired { failing } else { 0 })
+    :unresolved if label.status is :unrepaired => failing
     else => 0
   }
 }
 
-// Whether the region covers each byte of one shard that's missing or was changed.
+// Whether the region covers each byte of one shard that's missing or was changed. A missing one is
+// unrepaired if its column still fails.
 pub spec fn Region.covers_shard(
   self,
   shard: Shard,
@@ -93,8 +99,9 @@ pub spec fn Region.covers_shard(
   offset: Int,
   before: u8,
   after: u8,
+  is_failing: Bool,
 ) -> Bool {
-  covers_byte(@entries, status_of(@verdict), shard, missing, offset, before, after)
+  covers_byte(@entries, status_of(@verdict), shard, missing, offset, before, after, is_failing)
 }
 
 spec fn covers_byte(
@@ -105,9 +112,11 @@ spec fn covers_byte(
   offset: Int,
   before: u8,
   after: u8,
+  is_failing: Bool,
 ) -> Bool {
   if is_among(shard, missing) {
-    return is_covered(entries, Label { fault: :missing(shard), status }, offset)
+    label = Label { fault: :missing(shard), status: if is_failing { :unrepaired } else { status } }
+    return is_covered(entries, label, offset)
   }
 
   before == after or is_covered(entries, Label { fault: :wrong(shard), status }, offset)
@@ -134,18 +143,20 @@ pub fn Region.of_repair(start: Size, missing: [Shard], found: Matrix, repair: Re
         start + column,
         found.at(shard, column),
         repair.shards.at(shard, column),
+        repair.failing_columns.has(column),
       )
     }
   }
 
   claim every column in repair.failing_columns { result.covers(unresolved, start + column) }
 
-  // The counts are exact, so no sound shard is blamed.
+  // The counts are exact, so no sound shard is blamed, and no byte is called rebuilt that wasn't.
   claim every label: Label {
     result.count_of(label) == true_count(label, missing, found, repair)
   }
 
   (end, status) = (start + found.width, status_of(repair.verdict))
+  failing = repair.failing_columns
   var entries = List<Entry>()
   for shard in 0..found.height {
     invariant every label: Label {
@@ -155,24 +166,18 @@ pub fn Region.of_repair(start: Size, missing: [Shard], found: Matrix, repair: Re
 
     proof matrix.row_holds(found, shard)
     if missing.has(Shard(shard)) {
-      label = Label { fault: :missing(shard), status }
-      entries.push(Entry { label, start, end, count: found.width })
+      rebuilt = Label { fault: :missing(shard), status }
+      if entry_outside(rebuilt, start, found.width, failing) is some(entry) { entries.push(entry) }
+      if not failing.is_empty() {
+        entries.push(entry_of(Label { ..rebuilt, status: :unrepaired }, start, failing))
+      }
     } else if found.row(shard) != repair.shards.row(shard) {
       label = Label { fault: :wrong(shard), status }
       entries.push(changes_to(label, start, found.row(shard), repair.shards.row(shard)))
     }
   }
 
-  failing = repair.failing_columns
-  if failing.first() is some(first) and failing.last() is some(last) {
-    entries.push(Entry {
-      label: unresolved,
-      start: start + first,
-      end: start + last + 1,
-      count: failing.size,
-    })
-  }
-
+  if not failing.is_empty() { entries.push(entry_of(unresolved, start, failing)) }
   Region { start, end, verdict: repair.verdict, entries }
 }
 
@@ -180,6 +185,50 @@ pub fn Region.of_surplus(shard: Shard, start: Size, end: Size) -> Region {
   label = Label { fault: :surplus(shard), status: :repaired }
   entry = Entry { label, start, end, count: end - start }
   Region { start, end, verdict: :repaired, entries: [entry] }
+}
+
+// Counts these columns of a window that begins at `start`.
+fn entry_of(label: Label, start: Size, columns: [Size]) -> Entry {
+  proved require is_rising(columns) and not columns.is_empty()
+  claim result.label == label and result.count == columns.size
+  claim result.start == start + columns[0] and result.end == start + columns[columns.size - 1] + 1
+  claim every column in columns { result.start <= start + column < result.end }
+
+  (first, last) = (columns[0], columns[columns.size - 1])
+  Entry { label, start: start + first, end: start + last + 1, count: columns.size }
+}
+
+// Counts the window's other columns, or returns none if it has no others.
+fn entry_outside(label: Label, start: Size, width: Size, columns: [Size]) -> Entry? {
+  proved require is_rising(columns) and every column in columns { column < width }
+  claim if result is some(entry) {
+    entry.label == label
+      and entry.count == width - columns.size
+      and start <= entry.start <= entry.end <= start + width
+  } else {
+    columns.size == width
+  }
+
+  claim every column in 0..width {
+    columns.has(column) or (result is some(entry) and entry.start <= start + column < entry.end)
+  }
+
+  var first = 0, end = width
+  for index, column in columns {
+    invariant first <= index and (index == 0 or columns[index - 1] >= index - 1)
+    invariant every passed in 0..first { columns.has(passed) }
+
+    if column == first { first += 1 }
+  }
+
+  if first == width { return none }
+  for column in reverse columns {
+    invariant first <= end <= width and every passed in end..width { columns.has(passed) }
+
+    if column == end - 1 and column > first { end -= 1 }
+  }
+
+  Entry { label, start: start + first, end: start + end, count: width - columns.size }
 }
 
 // The two rows have to differ somewhere.

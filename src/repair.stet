@@ -128,7 +128,14 @@ spec fn describes(
     and (code.is_sound(after) or region.covers(damage_map.unresolved, offset))
     and every shard: Shard {
       shard >= min(before.size, after.size)
-        or region.covers_shard(shard, missing, offset, before[shard], after[shard])
+        or region.covers_shard(
+          shard,
+          missing,
+          offset,
+          before[shard],
+          after[shard],
+          not code.is_sound(after),
+        )
     }
 }
 
@@ -295,7 +302,8 @@ inline fn region_of(
   proved require matrix.is_rising(repair.failing_columns)
     and every column in repair.failing_columns { column < found.width }
   proved require every column in 0..found.width {
-    code.is_sound(repair.shards.down(column)) or repair.failing_columns.has(column)
+    repair.failing_columns.has(column)
+      == (repair.verdict is :lost or not code.is_sound(repair.shards.down(column)))
   }
 
   claim every column in 0..found.width {
