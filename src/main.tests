@@ -327,6 +327,30 @@ test "a column is lone among missing bytes, and its own answer rebuilds them" wi
   ]))
 }
 
+test "a burst that begins just before a short shard ends is repaired whole" with scenarios {
+  options = each("", "--whole-windows")
+  contents = [
+    "WWWWWWWWWH-%pJZShP3;WWWW",
+    "nnnnnnnnnE[$?t^&0-cXnnnn",
+    "KKKKKKKKK%fu[Q*='pSyKKKK",
+    "AAAAAAAAAAAAAAAAAAAAAAAA",
+    "uuuuuuuuuuuuuuuuuuuuuuuu",
+    "444444444444444444444444",
+    "rrrrrrrrrr",
+  ]
+
+  with_shards(contents, () => {
+    expect run_command("repair aged --out fixed {options}") == less_certain([
+      "data-000: 11 wrong bytes",
+      "data-001: 11 wrong bytes",
+      "parity-000: 11 wrong bytes",
+      "parity-004: 14 missing bytes",
+    ])
+
+    expect_mended_but_for([], "WnKAu4r")
+  })
+}
+
 fn unrepaired(summary: [Str]) -> CommandResult {
   lines = summary.map(line => "{line}\n").join("")
   CommandResult { exit_code: 1, stdout: lines + "Some damage couldn't be repaired.\n" }
