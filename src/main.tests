@@ -1490,3 +1490,71 @@ test "they're the model's wherever bursts meet" with scenarios {
   expect windows.any(window => not window.lone.is_empty())
   expect windows.any(window => not window.tied.is_empty())
 }
+
+// Makes an archive with a burst that begins near where some shards end. Those may be wrong too, and
+// there may be a stray byte, or a shard that's missing. The shards begin with `lead` zeros.
+fn archive_cut_in_a_burst(lead: Size, edit rng: random.Rng) -> Archive {
+  code = Code { data_shards: rng.between(1, 2), parity_shards: rng.between(3, 6) }
+  (parity, cut) = (code.parity_shards, 20)
+  size = cut + [rng.between(1, 2 * parity), 20][rng.below(2)]
+  var found = sound_shards(code, size, edit rng)
+  order = shuffled_shards(code, edit rng)
+  short = order[..[1, 1, 2, 3][rng.below(4)]]
+  bad = order[rng.below(short.size + 1)..parity - Int(rng.chance(0.9))]
+  for at in cut - rng.between(1, 3)..size { spoil_column(edit found, bad, at, edit rng) }
+  if rng.chance(0.4) {
+    spoil_column(edit found, rng.sample(order, 1), rng.below(size), edit rng)
+  }
+
+  var files =
+    List.filled_by(code.shard_count(), shard => List.filled(lead, u8(0)) + found.row(shard))
+  for index, shard in short {
+    end = if index == 0 { cut } else { cut + rng.below(2 * parity + 2) }
+    files[shard].truncate(if index > 0 and rng.chance(0.4) { 0 } else { lead + end })
+  }
+
+  Archive { parity, shard_bytes: lead + size, files }
+}
+
+test "they're the model's wherever shards end in a burst" with scenarios {
+  set_time_limit(120s)
+  var rng = random.new(1), windows = List<run_model.Window>()
+  for _ in 0..200 {
+    (archive, window) = (archive_cut_in_a_burst(0, edit rng), any_window(edit rng))
+    windows += expect_as_modeled(archive, window)
+  }
+
+  expect windows.any(window => window.ending.size > 1)
+  expect windows.any(window => not window.ending.is_empty() and not window.missing.is_empty())
+  expect windows.any(
+    window => not window.ending.is_empty() and window.start + window.columns.size < 20
+  )
+}
+
+test "they're the model's if shards end just past the edge of a stripe" (seed: u32) with scenarios {
+  var rng = random.new(seed)
+  lead = repair.max_windows_per_stripe - 20 + rng.below(3)
+  _ = expect_as_modeled(archive_cut_in_a_burst(lead, edit rng), 1)
+}
+
+// This goes by the original bytes, and not by the model.
+test "a long burst that's repaired without a shard is also repaired with part of it"
+    with scenarios {
+  var rng = random.new(each(0..40))
+  scenarios.run(main, autostart: false, files: [("scans", rng.bytes(1000))], () => {
+    expect run_command("encode scans --out sound") == CommandResult {}
+    code = Code { data_shards: 10, parity_shards: 6 }
+    order = shuffled_shards(code, edit rng).map(index => archive.shard_name(code, index))
+    start = 50 - [1, 1, 2, 3, 12][rng.below(5)]
+    age("sound {order[rng.below(2)..5].join(" ")} --start {start} --length 40 --out aged")
+    options = "--window {[16, 49, 4096][rng.below(3)]} {["", "--whole-windows"][rng.below(2)]}"
+    write_file("aged/{order[0]}", shard("aged", order[0])[..50])
+    expect run_command("repair aged --out short {options}").exit_code == 3
+    remove_file("aged/{order[0]}")
+    expect run_command("repair aged --out without {options}").exit_code == 3
+    for name in order {
+      expect shard("short", name) == shard("sound", name)
+      expect shard("without", name) == shard("sound", name)
+    }
+  })
+}

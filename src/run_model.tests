@@ -14,6 +14,7 @@ pub data Window {
   columns: List<List<u8>>,  // as they're written
   unresolved: List<Int> = [],
   used_margins: Bool = false,
+  ending: List<Int> = [],  // the shards that had to count as missing for pooling to answer
 
   // The light columns whose own answer isn't the pooled one, by whether they kept it.
   lone: List<Int> = [],
@@ -80,9 +81,19 @@ fn Archive.decode(self, start: Int, end: Int, next_cut: Int) -> Window {
 
   own_answer = pooled_answer(found, @parity, missing)
   wider = @columns(max(start - 2 * @parity, 0), min(end + 2 * @parity, next_cut))
-  answer = pooled_answer(wider, @parity, missing) else own_answer
+  var answer = pooled_answer(wider, @parity, missing) else own_answer
+  var ending = List<Int>()
+  if answer is none {
+    full_end = min(end + 2 * @parity, @shard_bytes)
+    ending = numbers(0, @files.size).filter(shard => end <= @files[shard].size < full_end)
+    if not ending.is_empty() and missing.size + ending.size < @parity {
+      full = @columns(max(start - 2 * @parity, 0), full_end)
+      answer = pooled_answer(full, @parity, missing + ending)
+    }
+  }
+
   culprits = answer else return Window { ..window, status: "doubtful" }
-  var columns = found.map(column => mended(culprits + missing, column, @parity))
+  var columns = found.map(column => mended(culprits + missing + ending, column, @parity))
   var overruled = List<Int>(), lone = List<Int>()
   for index, own in window.columns {
     if window.unresolved.has(start + index) or own == columns[index] { continue }
@@ -94,8 +105,8 @@ fn Archive.decode(self, start: Int, end: Int, next_cut: Int) -> Window {
     }
   }
 
-  used_margins = own_answer is none
-  Window { start, missing, status: "less-certain", columns, used_margins, lone, overruled }
+  used_margins = own_answer is none and ending.is_empty()
+  Window { start, missing, status: "less-certain", columns, used_margins, ending, lone, overruled }
 }
 
 fn Archive.agreeing_stretches(self, start: Int, end: Int, missing: [Int]) -> List<Stretch> {
