@@ -48,6 +48,11 @@ None.
   give another. If the equations leave several, no repair is offered.
 - Beyond the ordinary limit, a window's equations are pooled with columns from each side of it,
   twice as many as there are parity shards. If those have no answer, the window is pooled alone.
+- Those columns stop where a shard ends. If that left some out, and neither pooling has an answer,
+  the window is pooled once more, with all of them, and with the shards that end among them counted
+  as missing throughout. That comes before the search, and is done with `--whole-windows` too. Any
+  byte that its answer changes in those shards is `wrong`. They don't count as missing in deciding
+  whether a column is lone or looks within the limit, since rule 2 goes by what it really lacks.
 - If every column of a window looks within the ordinary limit, each gets its own answer, even one
   that's really the end of a burst. Otherwise the pooled answer wins, except in a lone column that
   looks within the limit. That gets its own answer, which is labeled less certain like the rest of
@@ -55,7 +60,8 @@ None.
   answer.
 - A window that would be left with unresolved columns is searched, unless too many shards are
   missing or `--whole-windows` is given. Its stretches overlap, and may reach into the columns that
-  it's pooled with, where the shards that it lacks count as missing too. Only the window is changed.
+  it's pooled with, where the shards that it lacks count as missing too. They stop where another
+  shard ends. Only the window is changed.
 - A stretch counts even if only one column needs one of its culprits, since that's how a stray bit
   gets repaired.
 - In a search, a column that looks within the limit keeps its own answer if it's lone, or if no

@@ -9,7 +9,7 @@ import ./damage_map { DamageMap, Region }
 import ./matrix { Matrix }
 import ./parity { is_among }
 import ./search { Search }
-import ./window
+import ./window { FullMargins }
 
 pub type WindowColumns = Size where it >= 1, "has to be at least 1"
 
@@ -17,8 +17,8 @@ pub type WindowColumns = Size where it >= 1, "has to be at least 1"
 pub const max_windows_per_stripe = 1024
 
 // The columns that one core reads, repairs and writes at a time. They all lack the same shards,
-// and the others can be read as far as `readable_end`.
-data Stripe { start: Size, end: Size, missing: List<Shard>, readable_end: Size }
+// and the others can be read as far as `readable_end`. `sizes` says where each shard ends.
+data Stripe { start: Size, end: Size, missing: List<Shard>, readable_end: Size, sizes: List<Size> }
   where start < end <= readable_end
 
 const failed_copy_advice: LogLine = "repair from the originals, or remove the map to go on anyway"
@@ -96,7 +96,7 @@ fn next_stripe(source: Source, window_columns: WindowColumns, edit offset: Size)
 
   windows = min(stripe_columns.ceil_div(window_columns), max_windows_per_stripe)
   offset = min(start + windows * window_columns, readable_end)
-  Stripe { start, end: offset, missing, readable_end }
+  Stripe { start, end: offset, missing, readable_end, sizes: source.sizes }
 }
 
 // Either a column was sound and is copied as it was, or a region says truly what became of it.
@@ -187,6 +187,8 @@ fn repair_stripe(
   may_search: Bool,
   draft: Draft,
 ) -> List<Region> {
+  require stripe.end <= source.manifest.shard_bytes()
+
   // It writes the stripe once, and its regions account for every column, from read to write.
   claim Draft.write.calls.size <= 1
   claim if succeeds {
@@ -208,7 +210,8 @@ fn repair_stripe(
 
   code = source.manifest.code
   read_start = max(stripe.start - margin_of(code), 0)
-  original = source.read(read_start, min(stripe.end + margin_of(code), stripe.readable_end))
+  read_end = min(stripe.end + margin_of(code), source.manifest.shard_bytes())
+  original = source.read(read_start, read_end)
   (repaired, regions) =
     repair_windows(code, stripe, original, read_start, window_columns, may_search)
   draft.write(stripe.start, repaired)
@@ -217,6 +220,13 @@ fn repair_stripe(
 
 // Pooling needs up to one independent column for each culprit, so this leaves some to spare.
 fn margin_of(code: Code) -> Size { 2 * code.parity_shards }
+
+// Leaves out the shards that the stripe already lacks.
+fn Stripe.shards_ending_before(self, offset: Size) -> List<Shard> {
+  List
+    .filled_by(@sizes.size, shard => Shard(shard))
+    .filter(shard => @start < @sizes[shard] < offset)
+}
 
 fn repair_windows(
   code: Code,
@@ -268,9 +278,19 @@ fn repair_windows(
         == code.is_lone(found, stripe.missing, 0, found.width, stripe_start + column - start)
     }
 
-    (wider_start, wider_end) = (max(start - margin, 0), min(end + margin, original.width))
+    (wider_start, full_end) = (max(start - margin, 0), min(end + margin, original.width))
+    wider_end = min(full_end, stripe.readable_end - read_start)
     repair = if checks is some(remaining) {
-      window.repair(remaining, found, () => original.columns(wider_start, wider_end)) else continue
+      window.repair(
+        remaining,
+        found,
+        () => original.columns(wider_start, wider_end),
+        () => {
+          if wider_end == full_end { return none }
+          ending = stripe.shards_ending_before(read_start + full_end)
+          FullMargins { shards: original.columns(wider_start, full_end), ending }
+        },
+      ) else continue
     } else {
       window.give_up(found)
     }

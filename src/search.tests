@@ -7,7 +7,7 @@ const ten_and_six = Code { data_shards: 10, parity_shards: 6 }
 // Searches the window from `start` up to `end`, whose neighbors are the rest of the columns.
 fn searched(checks: Checks, wider: Matrix, start: Size, end: Size) -> Search {
   found = wider.columns(start, end)
-  whole = window.repair(checks, found, () => wider) else panic("the window is damaged")
+  whole = window.repair(checks, found, () => wider, () => none) else panic("the window is damaged")
   expect whole.verdict is :doubtful
   repair(checks, found, whole, wider, start)
 }

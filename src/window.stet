@@ -91,9 +91,18 @@ spec fn has_heavy_column(checks: Checks, found: Matrix) -> Bool {
   any column in 0..found.width { not ordinary.is_light(checks, found.down(column)) }
 }
 
+// A window with all of its neighboring columns, and the shards that end among those that follow it.
+pub data FullMargins { shards: Matrix, ending: List<Shard> }
+
 // Returns none if nothing is missing and every column already checks. `with_margins` gives the
-// window again, with its neighboring columns.
-pub fn repair(checks: Checks, found: Matrix, with_margins: fn() -> Matrix) -> Repair? {
+// window again, with its neighboring columns as far as a shard's end. If that left any out,
+// `with_full_margins` gives them all.
+pub fn repair(
+  checks: Checks,
+  found: Matrix,
+  with_margins: fn() -> Matrix,
+  with_full_margins: fn() -> FullMargins?,
+) -> Repair? {
   // No damage is overlooked, and a sound window is left alone.
   claim (result is none) == (checks.missing.is_empty() and checks.code.fails_just(found, []))
 
@@ -148,7 +157,9 @@ pub fn repair(checks: Checks, found: Matrix, with_margins: fn() -> Matrix) -> Re
     return none
   }
 
-  proposal = propose(checks, found, syndromes, find_culprits(checks, syndromes, with_margins))
+  culprits =
+    find_culprits(checks, syndromes, with_margins) else pool_past_ends(checks, with_full_margins)
+  proposal = propose(checks, found, syndromes, culprits)
   if checks.code.failing_columns(proposal.shards) != proposal.failing_columns {
     panic("a repair doesn't pass the parity checks that it was solved from")
   }
@@ -215,6 +226,17 @@ fn find_culprits(checks: Checks, syndromes: Matrix, with_margins: fn() -> Matrix
   own = pooled.culprits(checks, syndromes)
   if own is some(culprits) and ordinary.is_within_limit(checks, culprits.size) { return own }
   pooled.culprits(checks, checks.syndromes(with_margins())) else own
+}
+
+// The ending shards count as missing in the pooling. But the window has their bytes, which may be
+// wrong, so they're returned among the culprits.
+fn pool_past_ends(checks: Checks, with_full_margins: fn() -> FullMargins?) -> List<Shard>? {
+  claim if result is some(culprits) { culprits.size < checks.count() }
+
+  full = try with_full_margins()
+  fewer = try checks.code.checks(checks.missing + full.ending)
+  others = try pooled.culprits(fewer, fewer.syndromes(full.shards))
+  others + full.ending
 }
 
 fn propose(

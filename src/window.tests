@@ -5,7 +5,9 @@ import ./samples { SmallCode, checks_of, shuffled_shards, sound_shards, spoil_co
 
 const ten_and_four = Code { data_shards: 10, parity_shards: 4 }
 
-fn repair_of(checks: Checks, found: Matrix) -> Repair? { repair(checks, found, () => found) }
+fn repair_of(checks: Checks, found: Matrix) -> Repair? {
+  repair(checks, found, () => found, () => none)
+}
 
 test "damage within the limit is repaired, however it's scattered" (small: SmallCode, seed: u32) {
   var rng = random.new(seed)
