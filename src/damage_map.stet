@@ -31,9 +31,12 @@ table status_of(verdict: Verdict) -> Status {
   :lost         => :unrepaired
 }
 
-// No line says "repaired" of anything but a repair within the ordinary limit.
+// No line says "repaired" of anything but a repair within the ordinary limit, and the statuses that
+// give exit code 1 are those of the windows that are left with damage.
 claim every verdict: Verdict {
   (status_of(verdict).word == "repaired") == (verdict is :repaired)
+    and (status_of(verdict) is :doubtful) == (verdict is :doubtful)
+    and (status_of(verdict) is :unrepaired) == (verdict is :lost)
 }
 
 // All that a line says of the offsets that it counts. The totals have one line for each label.
@@ -80,11 +83,10 @@ spec fn true_count(label: Label, missing: [Shard], found: Matrix, repair: Repair
   match label.fault {
     :wrong(shard) if is_verdict and shard < found.height and not is_among(shard, missing) =>
       differences(found.across(shard), repair.shards.across(shard))
-    :missing(shard) if shard < found.height and is_among(shard, missing) => (if is_verdict {
-      found.width - failing
-    } else {
-      0
-    }) + (if label.status is :unrepaired { failing } else { 0 })
+    :missing(shard) if shard < found.height and is_among(shard, missing) => {
+      rebuilt = if is_verdict { found.width - failing } else { 0 }
+      if label.status is :unrepaired { rebuilt + failing } else { rebuilt }
+    }
     :unresolved if label.status is :unrepaired => failing
     else => 0
   }
@@ -223,8 +225,6 @@ fn entry_outside(label: Label, start: Size, width: Size, columns: [Size]) -> Ent
 
   if first == width { return none }
   for column in reverse columns {
-    invariant first <= end <= width and every passed in end..width { columns.has(passed) }
-
     if column == end - 1 and column > first { end -= 1 }
   }
 
@@ -275,17 +275,12 @@ fn Region.extend(edit self, next: Region) {
 
   @end = next.end
   for index, entry in next.entries {
-    invariant @start == (old self).start and @end == next.end and @verdict == next.verdict
     invariant @entries.size == next.entries.size
     invariant every i, was in (old self).entries {
       @entries[i].label == was.label
         and @entries[i].start == was.start
         and @entries[i].end == (if i < index { next.entries[i].end } else { was.end })
         and @entries[i].count == was.count + if i < index { next.entries[i].count } else { 0 }
-    }
-
-    invariant every label: Label {
-      @count_of(label) == (old self).count_of(label) + count_in(next.entries[..index], label)
     }
 
     @entries[index].end = entry.end
