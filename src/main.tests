@@ -1116,7 +1116,7 @@ test "only a name that's exactly a shard's counts, whatever it holds" (seed: u32
   var rng = random.new(seed)
   others = [
     "parity-004.bak", "data-2", "data-04", "data-0004", "data-", "data-+04", "data-00a", "data- 04",
-    "Data-004", "data_004", "data004", "old-data-004", "parity-data-004", "parity-٠٤", "spare-004",
+    "Data-004", "data_004", "data004", "old-data-004", "parity-data-004", "parity-٠4", "spare-004",
   ]
 
   uncounted = List.filled_by(rng.below(3), _ => {
@@ -1500,7 +1500,7 @@ fn archive_cut_in_a_burst(lead: Size, edit rng: random.Rng) -> Archive {
   var found = sound_shards(code, size, edit rng)
   order = shuffled_shards(code, edit rng)
   short = order[..[1, 1, 2, 3][rng.below(4)]]
-  bad = order[rng.below(short.size + 1)..parity - Int(rng.chance(0.9))]
+  bad = order[rng.below(min(short.size + 1, parity))..parity - Int(rng.chance(0.9))]
   for at in cut - rng.between(1, 3)..size { spoil_column(edit found, bad, at, edit rng) }
   if rng.chance(0.4) {
     spoil_column(edit found, rng.sample(order, 1), rng.below(size), edit rng)
