@@ -97,7 +97,8 @@ def long_list(shard_bytes):
         os.remove(f"sound/parity-00{index}")
 
     peak = peak_kb(1, "repair", "sound", "--out", "fixed", "--window", 1, "--list-suspect")
-    assert map_line_count("unrepaired") == shard_bytes // 2
+    assert map_line_count("unresolved\tunrepaired") == shard_bytes // 2
+    assert map_line_count("missing\tunrepaired") == 5 * (shard_bytes // 2)
     return {"repair with a long list": peak}
 
 
