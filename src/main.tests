@@ -901,11 +901,12 @@ test "a failed copy is still refused once its map is spoiled" with scenarios {
 
 // To the next LF, all of this map is a header with further fields.
 test "a column of notes doesn't hide a failed copy's lines when they end in CR" with scenarios {
-  with_archive(10, () => {
-    write_file(
-      "sound/damage-map.tsv",
-      "{map_header}\tnotes\rdata-001\t0\t5\t5\tmissing\tunrepaired\t\r",
-    )
+  line = each(
+    "data-001\t0\t5\t5\tmissing\tunrepaired\t",
+    "unknown\t0\t12\t12\tunresolved\tunrepaired\tseen",
+  )
+  with_archive(12, () => {
+    write_file("sound/damage-map.tsv", "{map_header}\tnotes\r{line}\r")
     expect_refused_as_failed_copy("sound")
   })
 }
@@ -1556,5 +1557,83 @@ test "a long burst that's repaired without a shard is also repaired with part of
       expect shard("short", name) == shard("sound", name)
       expect shard("without", name) == shard("sound", name)
     }
+  })
+}
+
+test "a file is encoded, aged and repaired, and the copy can't be overwritten" with scenarios {
+  with_archive(0, () => {
+    write_file("leaf", "Leaf 7 of the Golden Light Sutra.")
+    expect run_command("encode leaf --data 2 --parity 4 --out discs") == CommandResult {}
+    age("discs data-000 parity-001 --start 3 --length 9 --out aged")
+    expect run_command("repair aged --out fixed") == CommandResult {
+      stdout: """
+        data-000: 9 wrong bytes, repaired
+        parity-001: 9 wrong bytes, repaired
+        All damage was within the ordinary limit, and has been repaired.\n
+        """,
+    }
+
+    repaired = copy_in("fixed")
+    expect repaired[..6] == (names[..2] + names[4..]).map(name => shard("discs", name))
+    expect run_command("repair discs --out fixed") == trouble(`"fixed": it already exists`)
+    expect copy_in("fixed") == repaired
+  })
+}
+
+test "wrong, missing and surplus bytes each get a total" with scenarios {
+  contents = [
+    "ZZZZZZZZZZZZ",
+    "ee?eeeeeeeee",
+    "KKKKKKK",
+    "000000000000",
+    "------------",
+    "iiiiiiiiiiiixyz",
+  ]
+
+  with_shards(contents, () => {
+    expect run_command("repair aged --out fixed") == CommandResult {
+      stdout: """
+        data-001: 1 wrong byte, repaired
+        parity-000: 5 missing bytes, repaired
+        parity-003: 3 surplus bytes, repaired
+        All damage was within the ordinary limit, and has been repaired.\n
+        """,
+    }
+
+    expect copy_in("fixed")[..6] == "ZeK0-i".bytes.map(letter => List.filled(12, letter))
+  })
+}
+
+test "unchecked repairs aren't suspect" with scenarios {
+  with_shards(["", "", "KKKKKKKKKKKK", "", "------------", ""], () => {
+    write_manifest("aged", 2, 4, 24)
+    expect repair_and_list() == CommandResult {
+      exit_code: 3,
+      stdout: """
+        data-000: 12 missing bytes, unchecked
+        data-001: 12 missing bytes, unchecked
+        parity-001: 12 missing bytes, unchecked
+        parity-003: 12 missing bytes, unchecked
+        Every column now checks, but some repairs are less certain.\n
+        """,
+    }
+
+    expect copy_in("listed")[..6] == "ZeK0-i".bytes.map(letter => List.filled(12, letter))
+  })
+}
+
+test "a manifest that agrees only with a short shard is refused" with scenarios {
+  contents = [
+    "ZZZZZ",
+    "eeeeeeeeeeee",
+    "KKKKKKKKKKKK",
+    "000000000000",
+    "------------",
+    "iiiiiiiiiiii",
+  ]
+
+  with_shards(contents, () => {
+    write_manifest("aged", 2, 4, 10)
+    expect_refused("aged", "more shards have 12 bytes than the 5 that archive.json implies")
   })
 }
