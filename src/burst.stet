@@ -7,7 +7,8 @@ import ./matrix { Matrix }
 import ./parity
 import ./pooled
 import ./span { SlidingSpan }
-import ./window { Verdict, lists_damage }
+import ./status { Status }
+import ./window { lists_damage }
 
 // The columns of one or more successive stretches that agree on the same culprits.
 pub data Burst { start: Size, end: Size, culprits: List<Shard> }
@@ -138,7 +139,7 @@ pub proof fn answers_column(
   require burst.is_well_formed(checks, shards), burst.is_mended_in(checks, shards, answer)
   require burst.start <= column < burst.end
   claim is_answer(checks, shards, column, answer.down(column - burst.start))
-  claim Verdict.less_certain.fits(
+  claim Status.less_certain.fits(
     checks.code,
     checks.missing,
     shards.down(column),

@@ -4,7 +4,8 @@ import ./archive { shard_name }
 import ./code { Code, Shard, max_shards }
 import ./matrix { Matrix, is_rising }
 import ./parity { is_among }
-import ./window { Repair, Verdict }
+import ./status { Status }
+import ./window { Repair }
 
 pub const file_name = "damage-map.tsv"
 pub const header = "shard\tstart\tend\tcount\tfault\tstatus"
@@ -15,30 +16,6 @@ pub type Fault =
   | surplus(Shard)  // bytes past where the shard should end, which the copy leaves out
   | unresolved      // columns that couldn't be made to check, with no shard to blame
 
-pub table Status | word: Str {
-  repaired       | "repaired"
-  less_certain   | "less-certain"
-  unchecked      | "unchecked"
-  doubtful       | "doubtful"
-  unrepaired     | "unrepaired"
-}
-
-table status_of(verdict: Verdict) -> Status {
-  :repaired     => :repaired
-  :less_certain => :less_certain
-  :unchecked    => :unchecked
-  :doubtful     => :doubtful
-  :lost         => :unrepaired
-}
-
-// No line says "repaired" of anything but a repair within the ordinary limit, and the statuses that
-// give exit code 1 are those of the windows that are left with damage.
-claim every verdict: Verdict {
-  (status_of(verdict).word == "repaired") == (verdict is :repaired)
-    and (status_of(verdict) is :doubtful) == (verdict is :doubtful)
-    and (status_of(verdict) is :unrepaired) == (verdict is :lost)
-}
-
 // All that a line says of the offsets that it counts. The totals have one line for each label.
 pub data Label { fault: Fault, status: Status }
 
@@ -48,8 +25,8 @@ pub const unresolved = Label { fault: :unresolved, status: :unrepaired }
 // last.
 data Entry { label: Label, start: Size, end: Size, count: Size }
 
-// One window or a part of one, or a run of those that have the same labels and verdict.
-pub type Region { start: Size, end: Size, pub readonly verdict: Verdict, entries: List<Entry> }
+// One window or a part of one, or a run of those that have the same labels.
+pub type Region { start: Size, end: Size, entries: List<Entry> }
   claim @start <= @end
   claim every entry in @entries { @start <= entry.start <= entry.end <= @end }
 
@@ -79,12 +56,12 @@ spec fn differences(before: [u8], after: [u8]) -> Int {
 // How many offsets of a window's repair this label is really true of.
 spec fn true_count(label: Label, missing: [Shard], found: Matrix, repair: Repair) -> Int {
   failing = repair.failing_columns.size
-  is_verdict = label.status == status_of(repair.verdict)
+  is_window_status = label.status == repair.status
   match label.fault {
-    :wrong(shard) if is_verdict and shard < found.height and not is_among(shard, missing) =>
+    :wrong(shard) if is_window_status and shard < found.height and not is_among(shard, missing) =>
       differences(found.across(shard), repair.shards.across(shard))
     :missing(shard) if shard < found.height and is_among(shard, missing) => {
-      rebuilt = if is_verdict { found.width - failing } else { 0 }
+      rebuilt = if is_window_status { found.width - failing } else { 0 }
       if label.status is :unrepaired { rebuilt + failing } else { rebuilt }
     }
     :unresolved if label.status is :unrepaired => failing
@@ -92,10 +69,11 @@ spec fn true_count(label: Label, missing: [Shard], found: Matrix, repair: Repair
   }
 }
 
-// Whether the region covers each byte of one shard that's missing or was changed. A missing one is
-// unrepaired if its column still fails.
+// Whether a line with this status covers a shard's byte, if it's missing or was changed. A missing
+// one is unrepaired instead if its column still fails.
 pub spec fn Region.covers_shard(
   self,
+  status: Status,
   shard: Shard,
   missing: [Shard],
   offset: Int,
@@ -103,7 +81,7 @@ pub spec fn Region.covers_shard(
   after: u8,
   is_failing: Bool,
 ) -> Bool {
-  covers_byte(@entries, status_of(@verdict), shard, missing, offset, before, after, is_failing)
+  covers_byte(@entries, status, shard, missing, offset, before, after, is_failing)
 }
 
 spec fn covers_byte(
@@ -134,12 +112,12 @@ pub fn Region.of_repair(start: Size, missing: [Shard], found: Matrix, repair: Re
   proved require repair.shards.has_shape_of(found) and found.height <= max_shards
   proved require is_rising(repair.failing_columns)
   proved require every column in repair.failing_columns { column < found.width }
-  claim result.verdict == repair.verdict
 
   // Every byte that's missing or was changed is on a line, and so is every column that fails.
   claim every shard in 0..found.height {
     every column in 0..found.width {
       result.covers_shard(
+        repair.status,
         Shard(shard),
         missing,
         start + column,
@@ -157,7 +135,7 @@ pub fn Region.of_repair(start: Size, missing: [Shard], found: Matrix, repair: Re
     result.count_of(label) == true_count(label, missing, found, repair)
   }
 
-  (end, status) = (start + found.width, status_of(repair.verdict))
+  (end, status) = (start + found.width, repair.status)
   failing = repair.failing_columns
   var entries = List<Entry>()
   for shard in 0..found.height {
@@ -180,13 +158,13 @@ pub fn Region.of_repair(start: Size, missing: [Shard], found: Matrix, repair: Re
   }
 
   if not failing.is_empty() { entries.push(entry_of(unresolved, start, failing)) }
-  Region { start, end, verdict: repair.verdict, entries }
+  Region { start, end, entries }
 }
 
 pub fn Region.of_surplus(shard: Shard, start: Size, end: Size) -> Region {
   label = Label { fault: :surplus(shard), status: :repaired }
   entry = Entry { label, start, end, count: end - start }
-  Region { start, end, verdict: :repaired, entries: [entry] }
+  Region { start, end, entries: [entry] }
 }
 
 // Counts these columns of a window that begins at `start`.
@@ -250,19 +228,16 @@ simd fn changes_to(label: Label, start: Size, before: [u8], after: [u8]) -> Entr
 fn Region.is_continued_by(self, next: Region) -> Bool {
   claim if result {
     @end == next.start
-      and @verdict == next.verdict
       and @entries.size == next.entries.size
       and every i, entry in @entries { entry.label == next.entries[i].label }
   }
 
   @end == next.start
-    and @verdict == next.verdict
     and @entries.map(entry => entry.label) == next.entries.map(entry => entry.label)
 }
 
 fn Region.extend(edit self, next: Region) {
   proved require @is_continued_by(next)
-  claim @verdict == (old self).verdict
   claim every label: Label {
     @count_of(label) == (old self).count_of(label) + next.count_of(label)
   }

@@ -3,7 +3,7 @@ const two_and_two = Code { data_shards: 2, parity_shards: 2 }
 // A window of ten columns, whose repair changed one shard in these columns.
 fn region(
   start: Size,
-  verdict: Verdict,
+  status: Status,
   shard: Shard,
   changed: [Size],
   failing: [Size] = [],
@@ -11,7 +11,7 @@ fn region(
   found = Matrix.zeros(4, 10)
   var shards = copy found
   for column in changed { shards.row(shard)[column] = 1 }
-  Region.of_repair(start, [], found, Repair { verdict, shards, failing_columns: failing })
+  Region.of_repair(start, [], found, Repair { status, shards, failing_columns: failing })
 }
 
 fn lines_of(regions: [Region]) -> List<Text> {
@@ -24,7 +24,7 @@ fn lines_of(regions: [Region]) -> List<Text> {
   text.lines().map(line => line.replace("\t", " "))
 }
 
-test "neighboring windows with the same faults and verdict share a line" {
+test "neighboring windows with the same faults and status share a line" {
   expect lines_of([
     region(0, :repaired, 1, [3, 9]),
     region(10, :repaired, 1, [0]),
@@ -32,7 +32,7 @@ test "neighboring windows with the same faults and verdict share a line" {
   ]) == ["data-001 3 25 4 wrong repaired"]
 }
 
-test "a gap, another shard or another verdict starts a new line" {
+test "a gap, another shard or another status starts a new line" {
   expect lines_of([
     region(0, :repaired, 1, [3]),
     region(20, :repaired, 1, [0]),

@@ -4,9 +4,10 @@ import file_details
 import io
 import ./archive { Source }
 import ./code { Code, ShardCount, max_shards }
-import ./damage_map { DamageMap, Status }
+import ./damage_map { DamageMap }
 import ./repair
 import ./simulation
+import ./status { Status }
 import ./suspect
 
 // Nothing that exists can be overwritten, renamed or removed, since the only way left to get a file

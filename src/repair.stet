@@ -9,6 +9,7 @@ import ./damage_map { DamageMap, Region }
 import ./matrix { Matrix }
 import ./parity { is_among }
 import ./search { Search }
+import ./status { Status }
 import ./window { FullMargins }
 
 pub type WindowColumns = Size where it >= 1, "has to be at least 1"
@@ -110,12 +111,15 @@ spec fn is_accounted_for(
   is_lone: Bool,
 ) -> Bool {
   (missing.is_empty() and code.is_sound(before) and after == before) or any region in regions {
-    describes(region, code, missing, offset, before, after, is_lone)
+    any status: Status {
+      describes(region, status, code, missing, offset, before, after, is_lone)
+    }
   }
 }
 
 spec fn describes(
   region: Region,
+  status: Status,
   code: Code,
   missing: [Shard],
   offset: Int,
@@ -123,12 +127,13 @@ spec fn describes(
   after: [u8],
   is_lone: Bool,
 ) -> Bool {
-  region.verdict.fits(code, missing, before, after)
-    and region.verdict.restores(code, missing, before, after, is_lone)
+  status.fits(code, missing, before, after)
+    and status.restores(code, missing, before, after, is_lone)
     and (code.is_sound(after) or region.covers(damage_map.unresolved, offset))
     and every shard: Shard {
       shard >= min(before.size, after.size)
         or region.covers_shard(
+          status,
           shard,
           missing,
           offset,
@@ -295,7 +300,7 @@ fn repair_windows(
       window.give_up(found)
     }
 
-    if may_search and repair.verdict is :doubtful and checks is some(remaining) {
+    if may_search and repair.status is :doubtful and checks is some(remaining) {
       wider = original.columns(wider_start, wider_end)
       searched = search.repair(remaining, found, repair, wider, start - wider_start)
       repaired.set_columns(start - stripe_start, searched.shards)
@@ -323,19 +328,19 @@ inline fn region_of(
     and every column in repair.failing_columns { column < found.width }
   proved require every column in 0..found.width {
     repair.failing_columns.has(column)
-      == (repair.verdict is :lost or not code.is_sound(repair.shards.down(column)))
+      == (repair.status is :unrepaired or not code.is_sound(repair.shards.down(column)))
   }
 
   claim every column in 0..found.width {
     (before, after) = (found.down(column), repair.shards.down(column))
     is_lone = code.is_lone(found, missing, 0, found.width, column)
-    describes(result, code, missing, start + column, before, after, is_lone)
+    describes(result, repair.status, code, missing, start + column, before, after, is_lone)
   }
 
   Region.of_repair(start, missing, found, repair)
 }
 
-// Each of the first `count` columns of a searched window is in a region that has its verdict.
+// Each of the first `count` columns of a searched window is in a region that has its status.
 spec fn describe_columns(
   regions: [Region],
   code: Code,
@@ -349,13 +354,13 @@ spec fn describe_columns(
     (before, after) = (found.down(column), searched.shards.down(column))
     is_lone = code.is_lone(found, missing, 0, found.width, column)
     any region in regions {
-      region.verdict == searched.verdicts.get(column)
-        and describes(region, code, missing, start + column, before, after, is_lone)
+      searched.statuses.get(column) is some(status)
+        and describes(region, status, code, missing, start + column, before, after, is_lone)
     }
   }
 }
 
-// Each run of one verdict gets its own region, so that no doubtful line spans a confirmed column.
+// Each run of one status gets its own region, so that no doubtful line spans a confirmed column.
 fn regions_of(
   code: Code,
   start: Size,

@@ -3,18 +3,19 @@
 import ./burst
 import ./code { Checks, Code, Shard }
 import ./matrix { Matrix, is_rising }
-import ./window { Repair, Verdict }
+import ./status { Status }
+import ./window { Repair }
 
-// A searched window, in which each column has a verdict of its own.
-pub data Search { shards: Matrix, verdicts: List<Verdict>, is_unresolved: List<Bool> }
+// A searched window, in which each column has a status of its own.
+pub data Search { shards: Matrix, statuses: List<Status>, is_unresolved: List<Bool> }
 
-// Each verdict is true of its column, and the unresolved columns are those that fail a check.
+// Each status is true of its column, and the unresolved columns are those that fail a check.
 pub spec fn Search.is_labeled_truly(self, code: Code, missing: [Shard], found: Matrix) -> Bool {
   @shards.has_shape_of(found)
-    and @verdicts.size == found.width
+    and @statuses.size == found.width
     and @is_unresolved.size == found.width
     and every column in 0..found.width {
-      @verdicts[column].fits(code, missing, found.down(column), @shards.down(column))
+      @statuses[column].fits(code, missing, found.down(column), @shards.down(column))
         and @is_unresolved[column] == not code.is_sound(@shards.down(column))
     }
 }
@@ -25,9 +26,9 @@ pub spec fn Search.restores_light_damage(
   missing: [Shard],
   found: Matrix,
 ) -> Bool {
-  @verdicts.size == found.width and every column in 0..found.width {
+  @statuses.size == found.width and every column in 0..found.width {
     is_lone = code.is_lone(found, missing, 0, found.width, column)
-    @verdicts[column].restores(code, missing, found.down(column), @shards.down(column), is_lone)
+    @statuses[column].restores(code, missing, found.down(column), @shards.down(column), is_lone)
   }
 }
 
@@ -41,13 +42,13 @@ type Offer {
 
 spec fn can_be_offered(checks: Checks, shards: Matrix, column: Int, bytes: [u8]) -> Bool {
   burst.is_answer(checks, shards, column, bytes)
-    and Verdict.less_certain.fits(checks.code, checks.missing, shards.down(column), bytes)
+    and Status.less_certain.fits(checks.code, checks.missing, shards.down(column), bytes)
 }
 
 // Improves on `whole`, which is the window's doubtful repair. `wider` is the window again, with its
 // neighboring columns, of which `lead` come before it.
 pub fn repair(checks: Checks, found: Matrix, whole: Repair, wider: Matrix, lead: Size) -> Search {
-  proved require whole.verdict is :doubtful and checks.count() > 0
+  proved require whole.status is :doubtful and checks.count() > 0
   proved require whole.is_labeled_truly(checks.code, checks.missing, found)
     and whole.restores_light_damage(checks.code, checks.missing, found)
     and checks.code.fails_just(whole.shards, whole.failing_columns)
@@ -57,14 +58,14 @@ pub fn repair(checks: Checks, found: Matrix, whole: Repair, wider: Matrix, lead:
   // No column is left unresolved that `whole` resolved, and none is labeled repaired.
   claim every column in 0..found.width {
     (whole.failing_columns.has(column) or not result.is_unresolved[column])
-      and result.verdicts[column] is :less_certain | :doubtful
+      and result.statuses[column] is :less_certain | :doubtful
   }
 
   // A column only gets other bytes if they're a burst's answer, and it's then less certain.
   claim every column in 0..found.width {
     bytes = result.shards.down(column)
     bytes == whole.shards.down(column)
-      or (result.verdicts[column] is :less_certain
+      or (result.statuses[column] is :less_certain
         and burst.is_answer(checks, wider, lead + column, bytes))
   }
 
@@ -73,7 +74,7 @@ pub fn repair(checks: Checks, found: Matrix, whole: Repair, wider: Matrix, lead:
 
   // A column is only doubtful while some column is unresolved.
   claim result.is_unresolved.has(true)
-    or every verdict in result.verdicts { verdict is :less_certain }
+    or every status in result.statuses { status is :less_certain }
 
   offers = best_offers(checks, wider)
   damaged = checks.syndromes(found).nonzero_columns()
@@ -85,20 +86,20 @@ pub fn repair(checks: Checks, found: Matrix, whole: Repair, wider: Matrix, lead:
     window.apart_means_lone(checks, found, damaged, c)
   }
 
-  var shards = copy whole.shards, verdicts = List.filled(found.width, Verdict.doubtful)
+  var shards = copy whole.shards, statuses = List.filled(found.width, Status.doubtful)
   var is_unresolved = List.filled(found.width, false)
   for column in whole.failing_columns { is_unresolved[column] = true }
 
   for column in 0..found.width {
     invariant shards.has_shape_of(found)
-      and verdicts.size == found.width
+      and statuses.size == found.width
       and is_unresolved.size == found.width
     invariant every c in 0..found.width {
-      if verdicts[c] is :doubtful {
+      if statuses[c] is :doubtful {
         shards.down(c) == whole.shards.down(c) and is_unresolved[c] == whole.failing_columns.has(c)
       } else {
         c < column
-          and verdicts[c] is :less_certain
+          and statuses[c] is :less_certain
           and not is_unresolved[c]
           and can_be_offered(checks, wider, lead + c, shards.down(c))
           and (shards.down(c) == whole.shards.down(c)
@@ -115,14 +116,14 @@ pub fn repair(checks: Checks, found: Matrix, whole: Repair, wider: Matrix, lead:
 
     // The column is confirmed.
     shards.set_column(column, offer.bytes)
-    verdicts[column] = :less_certain
+    statuses[column] = :less_certain
     is_unresolved[column] = false
   }
 
   prove every column in 0..found.width {
     every original: List<u8> {
       if checks.code.is_lightly_damaged(original, found.down(column), checks.missing)
-          and (verdicts[column] is :doubtful or window.stands_alone(checks, found, column)) {
+          and (statuses[column] is :doubtful or window.stands_alone(checks, found, column)) {
         shards.down(column) == original
       }
     }
@@ -132,8 +133,8 @@ pub fn repair(checks: Checks, found: Matrix, whole: Repair, wider: Matrix, lead:
     }
   }
 
-  if not is_unresolved.has(true) { verdicts.fill(:less_certain) }
-  Search { shards, verdicts, is_unresolved }
+  if not is_unresolved.has(true) { statuses.fill(:less_certain) }
+  Search { shards, statuses, is_unresolved }
 }
 
 // A column that's in no burst has no offer.
@@ -167,7 +168,7 @@ fn better_of(offer: Offer, rival: Offer) -> Offer {
   Offer { ..rival, is_tied: rival.is_tied or is_new_tie, is_surrounded }
 }
 
-// Returns the columns from `start` on, for as long as they have the same verdict.
+// Returns the columns from `start` on, for as long as they have the same status.
 pub fn Search.part_from(self, start: Size) -> Repair {
   require start < @shards.width
   claim 0 < result.shards.width <= @shards.width - start and result.shards.height == @shards.height
@@ -175,19 +176,19 @@ pub fn Search.part_from(self, start: Size) -> Repair {
     and every column in result.failing_columns { column < result.shards.width }
   claim every column in 0..result.shards.width {
     result.shards.down(column) == @shards.down(start + column)
-      and result.verdict == @verdicts[start + column]
+      and result.status == @statuses[start + column]
       and result.failing_columns.has(column) == @is_unresolved[start + column]
   }
 
-  verdict = @verdicts[start]
+  status = @statuses[start]
   var end = start, failing_columns = List<Size>()
-  while end < @shards.width and @verdicts[end] == verdict {
-    invariant start <= end <= min(@shards.width, @verdicts.size)
+  while end < @shards.width and @statuses[end] == status {
+    invariant start <= end <= min(@shards.width, @statuses.size)
       and (end == start or end <= @is_unresolved.size)
 
     if @is_unresolved[end] { failing_columns.push(end - start) }
     end += 1
   }
 
-  Repair { verdict, shards: @shards.columns(start, end), failing_columns }
+  Repair { status, shards: @shards.columns(start, end), failing_columns }
 }

@@ -8,16 +8,16 @@ const ten_and_six = Code { data_shards: 10, parity_shards: 6 }
 fn searched(checks: Checks, wider: Matrix, start: Size, end: Size) -> Search {
   found = wider.columns(start, end)
   whole = window.repair(checks, found, () => wider, () => none) else panic("the window is damaged")
-  expect whole.verdict is :doubtful
+  expect whole.status is :doubtful
   repair(checks, found, whole, wider, start)
 }
 
-// Each part's verdict, width and failing columns.
-fn Search.outline(self) -> List<(Verdict, Size, List<Size>)> {
-  var parts = List<(Verdict, Size, List<Size>)>(), start: Size = 0
+// Each part's status, width and failing columns.
+fn Search.outline(self) -> List<(Status, Size, List<Size>)> {
+  var parts = List<(Status, Size, List<Size>)>(), start: Size = 0
   while start < @shards.width {
     part = @part_from(start)
-    parts.push((part.verdict, part.shards.width, part.failing_columns))
+    parts.push((part.status, part.shards.width, part.failing_columns))
     start += part.shards.width
   }
 

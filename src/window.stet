@@ -3,49 +3,16 @@ import ./code { Checks, Code, Shard, matches_outside }
 import ./distance
 import ./matrix { Matrix, is_rising }
 import ./ordinary
-import ./parity { changes, is_among, is_within_limit }
+import ./parity { changes, is_among }
 import ./pooled
+import ./status { Status }
 
-pub type Verdict =
-  | repaired  // Every column looked within the ordinary limit.
-  | less_certain  // Some column was beyond it, and the pooled equations named the culprits.
-  | unchecked  // Rebuilding the missing shards used up all of the checks.
-  | doubtful  // Some columns still fail. Any others were repaired alone, and may have been misread.
-  | lost  // Too many shards are missing to rebuild or check anything.
-
-pub data Repair { verdict: Verdict, shards: Matrix, failing_columns: List<Size> = [] }
-
-// What each verdict promises of a column, as it was found and as it's written.
-pub spec fn Verdict.fits(self, code: Code, missing: [Shard], before: [u8], after: [u8]) -> Bool {
-  spare = code.parity_shards - missing.size
-  is_ordinary = is_within_limit(before, after, missing, code.parity_shards)
-  match self {
-    :repaired => code.is_sound(after) and is_ordinary and spare > 0
-    :less_certain => code.is_sound(after) and changes(before, after, missing) < spare
-    :unchecked => code.is_sound(after) and changes(before, after, missing) == 0 and spare == 0
-    :doubtful => if code.is_sound(after) { is_ordinary } else { after == before }
-    :lost => after == before and spare < 0
-  }
-}
-
-// If a column's damage was within the ordinary limit, it's written as it was before the damage. The
-// exception is a less certain column amid other damage, where a pooled answer may win.
-pub spec fn Verdict.restores(
-  self,
-  code: Code,
-  missing: [Shard],
-  before: [u8],
-  after: [u8],
-  is_lone: Bool,
-) -> Bool {
-  (self is :less_certain and not is_lone) or every original: List<u8> {
-    if code.is_lightly_damaged(original, before, missing) { after == original }
-  }
-}
+// The status is that of the whole window. In the map, its failing columns are always unrepaired.
+pub data Repair { status: Status, shards: Matrix, failing_columns: List<Size> = [] }
 
 pub spec fn Repair.is_labeled_truly(self, code: Code, missing: [Shard], found: Matrix) -> Bool {
   @shards.has_shape_of(found) and every column in 0..found.width {
-    @verdict.fits(code, missing, found.down(column), @shards.down(column))
+    @status.fits(code, missing, found.down(column), @shards.down(column))
   }
 }
 
@@ -57,7 +24,7 @@ pub spec fn Repair.restores_light_damage(
 ) -> Bool {
   every column in 0..found.width {
     is_lone = code.is_lone(found, missing, 0, found.width, column)
-    @verdict.restores(code, missing, found.down(column), @shards.down(column), is_lone)
+    @status.restores(code, missing, found.down(column), @shards.down(column), is_lone)
   }
 }
 
@@ -111,29 +78,29 @@ pub fn repair(
   claim match result {
     none => every column in 0..found.width {
       before = found.down(column)
-      Verdict.repaired.restores(checks.code, checks.missing, before, before, true)
+      Status.repaired.restores(checks.code, checks.missing, before, before, true)
     }
     some(offered) => offered.restores_light_damage(checks.code, checks.missing, found)
   }
 
   // ...and a window is only less certain or doubtful if some column is beyond that limit.
-  claim if result is some(offered) and offered.verdict is :less_certain | :doubtful {
+  claim if result is some(offered) and offered.status is :less_certain | :doubtful {
     has_heavy_column(checks, found)
   }
 
   // A repair owns up to exactly the columns that still fail, and is doubtful if there are any.
   claim if result is some(offered) {
     checks.code.fails_just(offered.shards, offered.failing_columns)
-      and (offered.verdict is :doubtful) == not offered.failing_columns.is_empty()
+      and (offered.status is :doubtful) == not offered.failing_columns.is_empty()
   }
 
-  claim if result is some(offered) and offered.verdict is :doubtful { checks.count() > 0 }
+  claim if result is some(offered) and offered.status is :doubtful { checks.count() > 0 }
 
-  // Its verdict is true of every column's changes.
+  // Its status is true of every column's changes.
   claim if result is some(offered) { offered.is_labeled_truly(checks.code, checks.missing, found) }
 
   // A repair beyond the ordinary limit blames one set of shards for all but the lone columns.
-  claim if result is some(offered) and offered.verdict is :less_certain {
+  claim if result is some(offered) and offered.status is :less_certain {
     shares_culprits(checks, found, offered.shards)
   }
 
@@ -165,7 +132,7 @@ pub fn repair(
   }
 
   prove every column in 0..found.width {
-    proposal.verdict.fits(
+    proposal.status.fits(
       checks.code,
       checks.missing,
       found.down(column),
@@ -176,12 +143,12 @@ pub fn repair(
   prove every column in 0..found.width {
     every original: List<u8> {
       if checks.code.is_lightly_damaged(original, found.down(column), checks.missing) {
-        proposal.verdict is :less_certain or proposal.shards.down(column) == original
+        proposal.status is :less_certain or proposal.shards.down(column) == original
       }
     }
   } by {
     labels_can_be_trusted(
-      proposal.verdict,
+      proposal.status,
       checks.code,
       checks.missing,
       original,
@@ -192,14 +159,14 @@ pub fn repair(
 
   prove every column in 0..found.width {
     every original: List<u8> {
-      if proposal.verdict is :less_certain
+      if proposal.status is :less_certain
           and stands_alone(checks, found, column)
           and checks.code.is_lightly_damaged(original, found.down(column), checks.missing) {
         proposal.shards.down(column) == original
       }
     }
   } by {
-    if proposal.verdict is :less_certain and stands_alone(checks, found, column) {
+    if proposal.status is :less_certain and stands_alone(checks, found, column) {
       lone_column_is_restored(checks, original, found.down(column), proposal.shards.down(column))
     }
   }
@@ -209,12 +176,12 @@ pub fn repair(
 
 // Leaves a window as it was found, since too many of its shards are missing.
 pub fn give_up(found: Matrix) -> Repair {
-  claim result.verdict is :lost and result.shards == found
+  claim result.status is :unrepaired and result.shards == found
   claim result.failing_columns.size == found.width
     and every i, column in result.failing_columns { column == i }
 
   failing_columns = List.filled_by(found.width, column => Size(column))
-  Repair { verdict: :lost, shards: found, failing_columns }
+  Repair { status: :unrepaired, shards: found, failing_columns }
 }
 
 // A burst may reach just a column or two into a window, and so few equations can have no answer, or
@@ -247,16 +214,16 @@ fn propose(
 ) -> Repair {
   proved require checks.are_syndromes(syndromes, found)
   proved require if pooled_answer is some(culprits) { culprits.size < checks.count() }
-  claim (result.verdict is :doubtful) == not result.failing_columns.is_empty()
+  claim (result.status is :doubtful) == not result.failing_columns.is_empty()
   claim fails_only_if_heavy(checks, found, result.failing_columns)
-  claim if result.verdict is :less_certain { has_heavy_column(checks, found) }
-  claim match result.verdict {
+  claim if result.status is :less_certain { has_heavy_column(checks, found) }
+  claim match result.status {
     :repaired | :doubtful => checks.count() > 0 and stays_within_limit(checks, found, result)
     :less_certain => shares_culprits(checks, found, result.shards)
       and changes_at_most(checks, found, result.shards, checks.count() - 1)
       and spares_lone_columns(checks, found, result.shards)
     :unchecked => checks.count() == 0 and changes_at_most(checks, found, result.shards, 0)
-    :lost => false
+    :unrepaired => false
   }
 
   if checks.count() == 0 { return rebuild(checks, found, [], :unchecked) }
@@ -325,8 +292,8 @@ fn has_column_beyond_limit(
   damaged.any(column => ordinary.corrections_in(checks, found, syndromes, column) is none)
 }
 
-fn rebuild(checks: Checks, take shards: Matrix, culprits: [Shard], verdict: Verdict) -> Repair {
-  claim result.verdict == verdict and result.failing_columns.is_empty()
+fn rebuild(checks: Checks, take shards: Matrix, culprits: [Shard], status: Status) -> Repair {
+  claim result.status == status and result.failing_columns.is_empty()
   claim matches_outside(result.shards, old shards, culprits + checks.missing)
   claim changes_at_most(checks, old shards, result.shards, culprits.size)
 
@@ -338,7 +305,7 @@ fn rebuild(checks: Checks, take shards: Matrix, culprits: [Shard], verdict: Verd
     parity.changes_are_at_most(found.down(column), shards.down(column), checks.missing, culprits)
   }
 
-  Repair { verdict, shards }
+  Repair { status, shards }
 }
 
 // Rebuilds the culprits, except that a lone column within the ordinary limit gets its own answer.
@@ -351,7 +318,7 @@ fn repair_together(
 ) -> Repair {
   proved require checks.are_syndromes(syndromes, found) and lists_damage(checks, found, damaged)
   proved require culprits.size < checks.count()
-  claim result.verdict is :less_certain and result.failing_columns.is_empty()
+  claim result.status is :less_certain and result.failing_columns.is_empty()
   claim blames_only(checks, found, result.shards, culprits)
   claim changes_at_most(checks, found, result.shards, checks.count() - 1)
   claim spares_lone_columns(checks, found, result.shards)
@@ -375,7 +342,7 @@ fn repair_together(
     shards.set_columns(column, own.shards)
   }
 
-  Repair { verdict: :less_certain, shards }
+  Repair { status: :less_certain, shards }
 }
 
 pub spec fn is_apart(damaged: [Size], reach: Int, column: Int) -> Bool {
@@ -422,7 +389,7 @@ spec fn no_shards() -> [Shard] { [] }
 fn repair_each_column(checks: Checks, found: Matrix, syndromes: Matrix) -> Repair {
   proved require checks.are_syndromes(syndromes, found)
   claim fails_only_if_heavy(checks, found, result.failing_columns)
-  claim result.verdict == if result.failing_columns.is_empty() { :repaired } else { :doubtful }
+  claim result.status == if result.failing_columns.is_empty() { :repaired } else { :doubtful }
   claim stays_within_limit(checks, found, result)
 
   var shards = copy found, failing_columns = List<Size>()
@@ -467,8 +434,8 @@ fn repair_each_column(checks: Checks, found: Matrix, syndromes: Matrix) -> Repai
     every shard in 0..found.height { shards.at(shard, column) == found.at(shard, column) }
   }
 
-  verdict: Verdict = if failing_columns.is_empty() { :repaired } else { :doubtful }
-  Repair { verdict, shards, failing_columns }
+  status: Status = if failing_columns.is_empty() { :repaired } else { :doubtful }
+  Repair { status, shards, failing_columns }
 }
 
 inline fn correct(edit shards: Matrix, column: Size, corrections: [ordinary.Correction]) {
@@ -505,7 +472,7 @@ fn restore(edit shards: Matrix, found: Matrix, missing: [Shard], columns: [Size]
 // A label can be trusted. If a column's real damage was within the ordinary limit, and it's written
 // as a sound one that isn't labeled less certain, then it's the original.
 pub proof fn labels_can_be_trusted(
-  verdict: Verdict,
+  status: Status,
   code: Code,
   missing: [Shard],
   original: [u8],
@@ -514,10 +481,10 @@ pub proof fn labels_can_be_trusted(
 ) {
   require found.size == code.shard_count(), written.size == found.size
   require code.is_lightly_damaged(original, found, missing),
-    verdict.fits(code, missing, found, written)
-  claim if code.is_sound(written) and verdict is not :less_certain { written == original }
+    status.fits(code, missing, found, written)
+  claim if code.is_sound(written) and status is not :less_certain { written == original }
 
-  if code.is_sound(written) and verdict is not :less_certain {
+  if code.is_sound(written) and status is not :less_certain {
     distance.original_is_unique(found, original, written, missing, code.parity_shards)
   }
 }
@@ -527,7 +494,7 @@ pub proof fn labels_can_be_trusted(
 pub proof fn lone_column_is_restored(checks: Checks, original: [u8], found: [u8], written: [u8]) {
   require found.size == checks.code.shard_count(), written.size == found.size
   require checks.code.is_lightly_damaged(original, found, checks.missing)
-  require Verdict.less_certain.fits(checks.code, checks.missing, found, written)
+  require Status.less_certain.fits(checks.code, checks.missing, found, written)
   require not checks.code.shows_wrong_bytes(found, checks.missing)
     or changes(found, written, checks.missing) <= checks.count() / 2
   claim written == original

@@ -24,7 +24,7 @@ test "damage within the limit is repaired, however it's scattered" (small: Small
   expected: Repair? = if found == sound {
     none
   } else {
-    Repair { verdict: :repaired, shards: sound }
+    Repair { status: :repaired, shards: sound }
   }
 
   expect repair_of(checks_of(code, missing), found) == expected
@@ -37,7 +37,7 @@ test "shared damage beyond the limit is repaired, and labeled less certain" {
   sound = sound_shards(code, 50, edit rng)
   found = spoiled(sound, [0, 1, 2, 7, 14], edit rng)
   expect repair_of(checks_of(code, missing), found)
-    == Repair { verdict: :less_certain, shards: sound }
+    == Repair { status: :less_certain, shards: sound }
 }
 
 test "where pooling fails, light damage is repaired and the rest is left alone" {
@@ -47,7 +47,7 @@ test "where pooling fails, light damage is repaired and the rest is left alone" 
   var found = copy heavy
   spoil_column(edit found, [3, 13], 0, edit rng)
   expect repair_of(checks_of(ten_and_four), found)
-    == Repair { verdict: :doubtful, shards: heavy, failing_columns: [2, 3, 4, 5, 6] }
+    == Repair { status: :doubtful, shards: heavy, failing_columns: [2, 3, 4, 5, 6] }
 }
 
 test "a rebuild that leaves no check says so" {
@@ -55,7 +55,7 @@ test "a rebuild that leaves no check says so" {
   sound = sound_shards(ten_and_four, 8, edit rng)
   checks = checks_of(ten_and_four, [1, 2, 3, 12])
   expect repair_of(checks, spoiled(sound, checks.missing, edit rng))
-    == Repair { verdict: :unchecked, shards: sound }
+    == Repair { status: :unchecked, shards: sound }
 }
 
 // Returns a column that's two wrong bytes from all zeros, in shards 12 and 13, and three from
@@ -74,7 +74,7 @@ test "the ordinary answer beats the pooled one if every column is within the lim
   for column in 0..3 { found.row(9 + column)[column] = 7 }
   found.set_columns(3, two_faced_column())
   expect pooled.culprits(checks, checks.syndromes(found)) == [9, 10, 11]
-  expect repair_of(checks, found) == Repair { verdict: :repaired, shards: Matrix.zeros(14, 4) }
+  expect repair_of(checks, found) == Repair { status: :repaired, shards: Matrix.zeros(14, 4) }
 }
 
 test "among heavy damage, a column that only looks light is repaired like its neighbors" {
@@ -82,10 +82,10 @@ test "among heavy damage, a column that only looks light is repaired like its ne
   var found = spoiled(Matrix.zeros(14, 9), [9, 10, 11], edit rng)
   found.set_columns(3, two_faced_column())
   offered = repair_of(checks_of(ten_and_four), found) else panic("the window is damaged")
-  expect offered.verdict is :less_certain and offered.shards.row(9) == [0, 0, 0, 1, 0, 0, 0, 0, 0]
+  expect offered.status is :less_certain and offered.shards.row(9) == [0, 0, 0, 1, 0, 0, 0, 0, 0]
 }
 
-test "whatever the damage, the verdict and the changes agree with the model" (seed: u32) {
+test "whatever the damage, the status and the changes agree with the model" (seed: u32) {
   var rng = random.new(seed)
   code = Code { data_shards: 1 + rng.below(3), parity_shards: 2 + rng.below(4) }
   order = shuffled_shards(code, edit rng)
@@ -117,7 +117,7 @@ test "whatever the damage, the verdict and the changes agree with the model" (se
       .filled_by(column.size, shard => Int(shard))
       .filter(shard => after[shard] != column[shard] and not missing.has(shard))
     is_sound = model.smallest_explanations([after], code.parity_shards, []) == [[]]
-    if offered.verdict is :less_certain {
+    if offered.status is :less_certain {
       expect is_sound and shared.size == 1 and changed.all(shard => shared[0].has(shard))
     } else if is_light {
       expect is_sound and changed == alone
@@ -126,6 +126,6 @@ test "whatever the damage, the verdict and the changes agree with the model" (se
     }
   }
 
-  expect (offered.verdict is :repaired) == beyond_limit.is_empty()
-  if offered.verdict is not :less_certain { expect offered.failing_columns == beyond_limit }
+  expect (offered.status is :repaired) == beyond_limit.is_empty()
+  if offered.status is not :less_certain { expect offered.failing_columns == beyond_limit }
 }
