@@ -2,7 +2,7 @@
 //
 // A stretch begins and ends with a damaged column, and has twice as many damaged ones as there are
 // parity shards. It agrees if its pooled equations have one solution, and its columns then check.
-import ./code { Checks, Shard }
+import ./code { Checks, Code, Shard }
 import ./matrix { Matrix }
 import ./parity
 import ./pooled
@@ -56,13 +56,16 @@ pub spec fn is_answer(checks: Checks, shards: Matrix, column: Int, bytes: [u8]) 
   }
 }
 
+// How many damaged columns a stretch has.
+fn stretch_length(code: Code) -> Size { 2 * code.parity_shards }
+
 // Returns the bursts in order. They may overlap.
 pub fn find_all(checks: Checks, shards: Matrix) -> List<Burst> {
   claim every burst in result { burst.is_well_formed(checks, shards) }
 
   syndromes = checks.syndromes(shards)
   damaged = syndromes.nonzero_columns()
-  length = 2 * checks.code.parity_shards
+  length = stretch_length(checks.code)
   var bursts = List<Burst>(), span = SlidingSpan(checks.count(), length)
   var latest_answer: List<Shard>? = none
   for index, column in damaged {

@@ -109,7 +109,7 @@ fn run(command: Command) -> u8 {
       simulation.encode(file.path(), code, options.out.path())
     }
     :age(folder, shard_names, options) => {
-      burst = simulation.Burst {
+      damage = simulation.Damage {
         shard_names,
         start: options.start,
         length: options.length,
@@ -117,7 +117,7 @@ fn run(command: Command) -> u8 {
       }
 
       source = open_to_copy(folder.path(), options.out.path())
-      simulation.age(source, burst, options.out.path())
+      simulation.age(source, damage, options.out.path())
     }
   }
 

@@ -51,7 +51,7 @@ pub inline fn corrections_in(
 // none if the column is beyond that limit.
 pub fn corrections(checks: Checks, syndromes: [u8]) -> List<Correction>? {
   require syndromes.size == checks.count(), checks.count() > 0
-  claim if result is some(found) { 2 * found.size <= checks.count() }
+  claim if result is some(wrong) { 2 * wrong.size <= checks.count() }
   claim every errors: List<u8> {
     if is_decodable(checks, errors, syndromes) { result is not none }
   }

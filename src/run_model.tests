@@ -216,9 +216,9 @@ pub fn Archive.report(self, windows: [Window]) -> Outcome {
   // Neighboring runs share their lines if those differ only in their offsets.
   var findings = List<Finding>()
   by_run = windows.flat_map(window => @findings_by_run(window))
-  for run in by_run.chunks_by(found => found.map(one => "{one.shard} {one.fault} {one.status}")) {
+  for run in by_run.chunks_by(part => part.map(one => "{one.shard} {one.fault} {one.status}")) {
     for index, first in run[0] {
-      findings.push(Finding { ..first, offsets: run.flat_map(found => found[index].offsets) })
+      findings.push(Finding { ..first, offsets: run.flat_map(part => part[index].offsets) })
     }
   }
 

@@ -1,6 +1,6 @@
 // Searches a window that was left with unresolved columns, and gives each column the answer of the
 // bursts that it's in.
-import ./burst
+import ./burst { answers_column, find_all, is_answer }
 import ./code { Checks, Code, Shard }
 import ./matrix { Matrix, is_rising }
 import ./status { Status }
@@ -41,7 +41,7 @@ type Offer {
 }
 
 spec fn can_be_offered(checks: Checks, shards: Matrix, column: Int, bytes: [u8]) -> Bool {
-  burst.is_answer(checks, shards, column, bytes)
+  is_answer(checks, shards, column, bytes)
     and Status.less_certain.fits(checks.code, checks.missing, shards.down(column), bytes)
 }
 
@@ -66,7 +66,7 @@ pub fn repair(checks: Checks, found: Matrix, whole: Repair, wider: Matrix, lead:
     bytes = result.shards.down(column)
     bytes == whole.shards.down(column)
       or (result.statuses[column] is :less_certain
-        and burst.is_answer(checks, wider, lead + column, bytes))
+        and is_answer(checks, wider, lead + column, bytes))
   }
 
   // Light damage is put right exactly, unless its column is less certain and isn't lone.
@@ -145,13 +145,13 @@ fn best_offers(checks: Checks, shards: Matrix) -> List<Offer?> {
   }
 
   var offers = List<Offer?>.filled(shards.width, none)
-  for found in burst.find_all(checks, shards) {
-    answer = found.answer(checks, shards)
-    for column in found.start..found.end {
-      proof burst.answers_column(checks, shards, found, answer, column)
-      bytes = answer.column(column - found.start)
-      change_count = found.culprits.count(shard => bytes[shard] != shards.row(shard)[column])
-      is_surrounded = found.start < column < found.end - 1
+  for burst in find_all(checks, shards) {
+    answer = burst.answer(checks, shards)
+    for column in burst.start..burst.end {
+      proof answers_column(checks, shards, burst, answer, column)
+      bytes = answer.column(column - burst.start)
+      change_count = burst.culprits.count(shard => bytes[shard] != shards.row(shard)[column])
+      is_surrounded = burst.start < column < burst.end - 1
       offer = Offer { bytes, change_count, is_tied: false, is_surrounded }
       offers[column] = if offers[column] is some(rival) { better_of(offer, rival) } else { offer }
     }

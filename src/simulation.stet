@@ -28,27 +28,27 @@ pub fn encode(file: Path, code: Code, out: Path) {
   draft.finish()
 }
 
-// Damage to the same run of bytes in several shards. With no length, it runs to their end.
-pub data Burst { shard_names: List<Text>, start: Size, length: Size?, seed: Int }
+// What `age` spoils: one run of bytes in several shards. With no length, it runs to their end.
+pub data Damage { shard_names: List<Text>, start: Size, length: Size?, seed: Int }
 
-// Copies an archive, and changes every byte of the burst to some other value at random.
-pub fn age(source: Source, burst: Burst, out: Path) {
+// Copies an archive, and changes each of these bytes to some other value at random.
+pub fn age(source: Source, damage: Damage, out: Path) {
   shard_bytes = source.manifest.shard_bytes()
   if source.sizes.any(size => size != shard_bytes) {
     fail error.other("an archive can't be aged if a shard is missing or has the wrong size")
   }
 
-  burst_end = if burst.length is some(length) { burst.start + length } else { shard_bytes }
-  if not burst.start <= burst_end <= shard_bytes {
+  damage_end = if damage.length is some(length) { damage.start + length } else { shard_bytes }
+  if not damage.start <= damage_end <= shard_bytes {
     fail error.other("the damage doesn't fit in a shard, which has {shard_bytes} bytes")
   }
 
   // Each shard has its own noise, so those that are aged in separate runs aren't all wrong alike.
   var victims = Map<Shard, random.Rng>()
-  for name in burst.shard_names {
+  for name in damage.shard_names {
     shard = archive.shard_named(source.manifest.code, name)
       else fail error.other("the archive has no shard named {name}")
-    victims[shard] = random.stream(burst.seed, shard)
+    victims[shard] = random.stream(damage.seed, shard)
   }
 
   draft = Draft.create(out, source.manifest)
@@ -56,7 +56,7 @@ pub fn age(source: Source, burst: Burst, out: Path) {
     end = min(start + stripe_columns, shard_bytes)
     var stripe = source.read(start, end)
     for shard, edit rng in victims {
-      for column in max(start, burst.start)..min(end, burst_end) {
+      for column in max(start, damage.start)..min(end, damage_end) {
         spoil(edit stripe.row(shard)[column - start], edit rng)
       }
     }

@@ -361,6 +361,9 @@ pub proof fn apart_means_lone(checks: Checks, found: Matrix, damaged: [Size], co
   }
 }
 
+// A column is lone if no other within this many columns of it shows wrong bytes.
+fn lone_reach(code: Code) -> Size { 2 * code.parity_shards }
+
 // Returns those of a window's damaged columns that are lone.
 pub fn lone_columns(checks: Checks, damaged: [Size]) -> List<Size> {
   proved require is_rising(damaged)
@@ -372,7 +375,7 @@ pub fn lone_columns(checks: Checks, damaged: [Size]) -> List<Size> {
     if is_apart(damaged, 2 * checks.code.parity_shards, column) { result.has(column) }
   }
 
-  reach = 2 * checks.code.parity_shards
+  reach = lone_reach(checks.code)
   var lone = List<Size>()
   for index, column in damaged {
     if index > 0 and column - damaged[index - 1] <= reach { continue }
