@@ -5,9 +5,10 @@ import file_details
 import io
 import ./archive { Draft, Source, stripe_columns }
 import ./code { Code, Shard }
-import ./damage_map { DamageMap, Region }
+import ./damage_map { DamageMap }
 import ./matrix { Matrix }
 import ./parity { is_among }
+import ./region { Region, unresolved }
 import ./search { Search }
 import ./status { Status }
 import ./window { FullMargins }
@@ -129,7 +130,7 @@ spec fn describes(
 ) -> Bool {
   status.fits(code, missing, before, after)
     and status.restores(code, missing, before, after, is_lone)
-    and (code.is_sound(after) or region.covers(damage_map.unresolved, offset))
+    and (code.is_sound(after) or region.covers(unresolved, offset))
     and every shard: Shard {
       shard >= min(before.size, after.size)
         or region.covers_shard(

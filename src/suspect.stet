@@ -2,6 +2,7 @@
 import io
 import ./archive { Manifest }
 import ./damage_map
+import ./region
 
 // The offsets from `start` up to `end`.
 data Run { start: Size, end: Size } where start < end
@@ -19,7 +20,7 @@ pub fn print_list(manifest: Manifest, copy_folder: Path) {
   map_file = io.open("{copy_folder}/{damage_map.file_name}")
 
   // The map's regions are in order, but the lines of one region aren't.
-  var joiner = Joiner(damage_map.max_region_lines(manifest.code))
+  var joiner = Joiner(region.max_lines(manifest.code))
   map_file.fail_if_changed(
     () => for shard in 0..manifest.code.data_shards {
       map_file.each_line(line => {
