@@ -1,16 +1,11 @@
 // The damage map, which joins neighboring regions and keeps their totals.
-import io
-import ./archive { shard_name }
 import ./code { Code, max_shards }
 import ./region { Entry, Fault, Label, Region, count_in }
 import ./status { Status }
 
-pub const file_name = "damage-map.tsv"
-pub const header = "shard\tstart\tend\tcount\tfault\tstatus"
-
 // A map that's being written. It holds only totals and the latest region, which may yet grow.
 pub type DamageMap {
-  code: Code,
+  pub readonly code: Code,
   pub readonly latest: Region? = none,
   totals: Map<Label, Size> = Map(),
 }
@@ -76,64 +71,6 @@ spec fn has_status(entries: [Entry], status: Status) -> Bool {
   any entry in entries { entry.label.status == status }
 }
 
-pub fn DamageMap.lines_of(self, region: Region) -> Text {
-  var lines = ""
-  for entry in region.entries {
-    (shard, fault) = @words_for(entry.label.fault)
-    status = entry.label.status.word
-    lines.add("{shard}\t{entry.start}\t{entry.end}\t{entry.count}\t{fault}\t{status}\n")
-  }
-
-  lines
-}
-
-// Why a map's file doesn't show that its folder is free of unrepaired damage.
-pub table Objection | message: LogLine {
-  unrepaired        | "lists unrepaired damage"
-  unreadable        | "can't be read as a damage map"
-}
-
-// Fails with an Objection unless the whole file is understood, and lists no unrepaired damage.
-pub fn check_file(file: io.File) {
-  var has_header = false
-  file.each_line(line => {
-    if not has_header {
-      if line.strip_prefix(header) is not some([] | ['\t', ..]) { fail Objection.unreadable }
-      has_header = true
-    } else if not line.is_empty() {
-      check_status(status_in(line) else fail Objection.unreadable)
-    }
-
-    // If the lines end in CR alone, all the others would pass for the first one's further fields.
-    rest = line.cut('\r').1 else return
-    for hidden in rest.split('\r') {
-      if status_in(hidden) is some(status) { check_status(status) }
-    }
-  })
-
-  if not has_header { fail Objection.unreadable }
-}
-
-fn status_in(line: [u8]) -> [u8]? { line.split('\t').get(5) }
-
-fn check_status(word: [u8]) {
-  status = Status.all.first_where(known => known.word.bytes == word) else fail Objection.unreadable
-  if status is :unrepaired { fail Objection.unrepaired }
-}
-
-// Whether a line that `lines_of` wrote has the status "doubtful" or "unrepaired".
-pub fn is_suspect(line: [u8]) -> Bool {
-  line.ends_with("\tdoubtful") or line.ends_with("\tunrepaired")
-}
-
-// The `start` and `end` of a line of a map's file.
-pub fn offsets_of(line: [u8]) -> (Size, Size)? { (try number_in(line, 1), try number_in(line, 2)) }
-
-fn number_in(line: [u8], field: Size) -> Size? {
-  digits = try line.split('\t').get(field)
-  Size.of(try digits.parse_digits(10))
-}
-
 pub fn DamageMap.has(self, status: Status) -> Bool {
   @totals.any((label, _) => label.status == status)
 }
@@ -142,22 +79,13 @@ pub fn DamageMap.has(self, status: Status) -> Bool {
 pub fn DamageMap.summary(self) -> Text {
   var lines = ""
   for label in @totals.keys().sorted_by(key => (place_of(key.fault), Int(key.status))) {
-    (shard, fault) = @words_for(label.fault)
+    (shard, fault) = label.fault.words(@code)
     unit = if label.fault is :unresolved { "column" } else { "byte" }
     amount = @totals[label].with_noun("{fault} {unit}", "{fault} {unit}s")
     lines.add("{shard}: {amount}, {label.status.word}\n")
   }
 
   lines
-}
-
-fn DamageMap.words_for(self, fault: Fault) -> (Text, Text) {
-  match fault {
-    :wrong(shard) => (shard_name(@code, shard), "wrong")
-    :missing(shard) => (shard_name(@code, shard), "missing")
-    :surplus(shard) => (shard_name(@code, shard), "surplus")
-    :unresolved => ("unknown", "unresolved")
-  }
 }
 
 fn place_of(fault: Fault) -> Int {

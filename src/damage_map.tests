@@ -1,4 +1,5 @@
 import ./code { Shard }
+import ./map_file
 import ./matrix { Matrix }
 import ./window { Repair }
 
@@ -21,10 +22,10 @@ fn window_at(
 fn lines_of(regions: [Region]) -> List<Text> {
   var map = DamageMap(two_and_two), text = ""
   for next in regions {
-    if map.add(next) is some(complete) { text += map.lines_of(complete) }
+    if map.add(next) is some(complete) { text += map_file.lines_of(map.code, complete) }
   }
 
-  if map.latest is some(last) { text += map.lines_of(last) }
+  if map.latest is some(last) { text += map_file.lines_of(map.code, last) }
   text.lines().map(line => line.replace("\t", " "))
 }
 

@@ -5,6 +5,7 @@ import io
 import ./archive { Source }
 import ./code { Code, ShardCount, max_shards }
 import ./damage_map { DamageMap }
+import ./map_file
 import ./repair
 import ./simulation
 import ./status { Status }
@@ -66,7 +67,7 @@ EncodeOptions is cli.Cli {
 fn open_to_copy(folder: Path, out: Path) -> Source {
   if io.is_within(out, folder) { fail error.other("--out has to be outside the archive") }
   source = Source.open(folder)
-  repair.refuse_failed_copy(folder)
+  map_file.refuse_failed_copy(folder)
   source
 }
 

@@ -1,4 +1,5 @@
 // Describes what a repair did to some columns, with an entry for each line that the map gives them.
+import ./archive { shard_name }
 import ./code { Code, Shard, max_shards }
 import ./matrix { Matrix, is_rising }
 import ./parity { is_among }
@@ -10,6 +11,16 @@ pub type Fault =
   | missing(Shard)  // bytes that the shard's file doesn't have
   | surplus(Shard)  // bytes past where the shard should end, which the copy leaves out
   | unresolved      // columns that couldn't be made to check, with no shard to blame
+
+// What the map and the totals call the shard, and its fault.
+pub fn Fault.words(self, code: Code) -> (Text, Text) {
+  match self {
+    :wrong(shard) => (shard_name(code, shard), "wrong")
+    :missing(shard) => (shard_name(code, shard), "missing")
+    :surplus(shard) => (shard_name(code, shard), "surplus")
+    :unresolved => ("unknown", "unresolved")
+  }
+}
 
 // All that a line says of the offsets that it counts. The totals have one line for each label.
 pub data Label { fault: Fault, status: Status }

@@ -1,11 +1,9 @@
 // Streams an archive through the decoder, and writes a repaired copy with its damage map.
 import cores
-import error
-import file_details
-import io
 import ./archive { Draft, Source, stripe_columns }
 import ./code { Code, Shard }
 import ./damage_map { DamageMap }
+import ./map_file { MapFile }
 import ./matrix { Matrix }
 import ./parity { is_among }
 import ./region { Region, unresolved }
@@ -22,23 +20,6 @@ pub const max_windows_per_stripe = 1024
 // and the others can be read as far as `readable_end`. `sizes` says where each shard ends.
 data Stripe { start: Size, end: Size, missing: List<Shard>, readable_end: Size, sizes: List<Size> }
   where start < end <= readable_end
-
-const failed_copy_advice: LogLine = "repair from the originals, or remove the map to go on anyway"
-
-// In a copy, the zeros that stand for unrepaired bytes look like real ones, and could outvote the
-// shards that are sound. Only its map shows that, so a link to nothing doesn't count as no map.
-pub fn refuse_failed_copy(folder: Path) {
-  path = archive.path_in(folder, damage_map.file_name)
-  if file_details.metadata(path, follow: false) is none { return }
-
-  damage_map.check_file(archive.open_regular_file(path)) catch e {
-    match e {
-      damage_map.Objection(objection) =>
-        fail error.other("damage-map.tsv {objection.message}: {failed_copy_advice}")
-      io.Error(problem) => fail error.other("{problem}: {failed_copy_advice}")
-    }
-  }
-}
 
 pub fn repair_archive(
   source: Source,
@@ -386,27 +367,4 @@ fn regions_of(
   }
 
   regions
-}
-
-type MapFile { map: DamageMap, file: io.File, size: Size = 0 }
-
-fn MapFile.create(draft: Draft, code: Code) -> MapFile {
-  var created = MapFile { map: DamageMap(code), file: draft.create_file(damage_map.file_name) }
-  created.write("{damage_map.header}\n")
-  created
-}
-
-fn MapFile.add(edit self, take region: Region) {
-  if @map.add(region) is some(complete) { @write(@map.lines_of(complete)) }
-}
-
-fn MapFile.finish(take self) -> DamageMap {
-  if @map.latest is some(last) { @write(@map.lines_of(last)) }
-  @file.sync()
-  @map
-}
-
-fn MapFile.write(edit self, lines: Str) {
-  @file.write_at(@size, lines)
-  @size += lines.size
 }

@@ -1,7 +1,7 @@
 // Lists the bytes of the archived file whose columns are on a doubtful or unrepaired line of a map.
 import io
 import ./archive { Manifest }
-import ./damage_map
+import ./map_file
 import ./region
 
 // The offsets from `start` up to `end`.
@@ -17,17 +17,17 @@ pub fn print_list(manifest: Manifest, copy_folder: Path) {
   // Listing can't change the copy or its map.
   claim never uses files except [files.read]
 
-  map_file = io.open("{copy_folder}/{damage_map.file_name}")
+  map = io.open("{copy_folder}/{map_file.name}")
 
   // The map's regions are in order, but the lines of one region aren't.
   var joiner = Joiner(region.max_lines(manifest.code))
-  map_file.fail_if_changed(
+  map.fail_if_changed(
     () => for shard in 0..manifest.code.data_shards {
-      map_file.each_line(line => {
-        if not damage_map.is_suspect(line) { return }
-        columns = columns_of(line, manifest.shard_bytes()) else fail map_file.error(:changed)
+      map.each_line(line => {
+        if not is_suspect(line) { return }
+        columns = columns_of(line, manifest.shard_bytes()) else fail map.error(:changed)
         bytes = bytes_in(manifest, shard, columns) else return
-        if not joiner.can_add(bytes) { fail map_file.error(:changed) }
+        if not joiner.can_add(bytes) { fail map.error(:changed) }
         if joiner.add(bytes) is some(complete) { print(complete) }
       })
     }
@@ -36,8 +36,12 @@ pub fn print_list(manifest: Manifest, copy_folder: Path) {
   for run in joiner.held { print(run) }
 }
 
+fn is_suspect(line: [u8]) -> Bool {
+  map_file.has_status(line, :doubtful) or map_file.has_status(line, :unrepaired)
+}
+
 fn columns_of(line: [u8], shard_bytes: Size) -> Run? {
-  (start, end) = try damage_map.offsets_of(line)
+  (start, end) = try map_file.offsets_of(line)
   if start < end <= shard_bytes { Run { start, end } } else { none }
 }
 
