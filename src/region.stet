@@ -239,7 +239,8 @@ pub fn Region.is_continued_by(self, next: Region) -> Bool {
   }
 
   @end == next.start
-    and @entries.map(entry => entry.label) == next.entries.map(entry => entry.label)
+    and @entries.size == next.entries.size
+    and every i, entry in @entries { entry.label == next.entries[i].label }
 }
 
 pub fn Region.extend(edit self, next: Region) {

@@ -1,25 +1,27 @@
 // Streams an archive through the decoder, and writes a repaired copy with its damage map.
 import cores
 import ./archive { Draft, Source, stripe_columns }
-import ./code { Code, Shard }
+import ./code { Checks, Code, Shard, max_shards }
 import ./damage_map { DamageMap }
 import ./map_file { MapFile }
 import ./matrix { Matrix }
+import ./neighbors { Excerpt, Neighbors, margin_of }
 import ./parity { is_among }
 import ./region { Region, unresolved }
 import ./search { Search }
 import ./status { Status }
-import ./window { FullMargins }
+import ./window { Repair }
 
 pub type WindowColumns = Size where it >= 1, "has to be at least 1"
 
 // Each window may have regions, and a stripe's regions wait in memory until its turn in the map.
 pub const max_windows_per_stripe = 1024
 
-// The columns that one core reads, repairs and writes at a time. They all lack the same shards,
-// and the others can be read as far as `readable_end`. `sizes` says where each shard ends.
-data Stripe { start: Size, end: Size, missing: List<Shard>, readable_end: Size, sizes: List<Size> }
-  where start < end <= readable_end
+// The columns that one core reads, repairs and writes at a time. They all lack the same shards.
+data Stripe { start: Size, end: Size, missing: List<Shard> } where start < end
+
+// Some columns of the copy, and the regions that the map gets for them.
+data Piece { shards: Matrix, regions: List<Region> }
 
 pub fn repair_archive(
   source: Source,
@@ -58,11 +60,7 @@ fn next_stripe(source: Source, window_columns: WindowColumns, edit offset: Size)
       and stripe.end == offset
       and offset <= source.manifest.shard_bytes()
       and every shard, size in source.sizes {
-        if is_among(shard, stripe.missing) {
-          size <= stripe.start
-        } else {
-          size >= stripe.readable_end
-        }
+        if is_among(shard, stripe.missing) { size <= stripe.start } else { size >= stripe.end }
       }
   }
 
@@ -79,7 +77,7 @@ fn next_stripe(source: Source, window_columns: WindowColumns, edit offset: Size)
 
   windows = min(stripe_columns.ceil_div(window_columns), max_windows_per_stripe)
   offset = min(start + windows * window_columns, readable_end)
-  Stripe { start, end: offset, missing, readable_end, sizes: source.sizes }
+  Stripe { start, end: offset, missing }
 }
 
 // Either a column was sound and is copied as it was, or a region says truly what became of it.
@@ -198,128 +196,135 @@ fn repair_stripe(
   code = source.manifest.code
   read_start = max(stripe.start - margin_of(code), 0)
   read_end = min(stripe.end + margin_of(code), source.manifest.shard_bytes())
-  original = source.read(read_start, read_end)
-  (repaired, regions) =
-    repair_windows(code, stripe, original, read_start, window_columns, may_search)
-  draft.write(stripe.start, repaired)
-  regions
-}
-
-// Pooling needs up to one independent column for each culprit, so this leaves some to spare.
-fn margin_of(code: Code) -> Size { 2 * code.parity_shards }
-
-// Leaves out the shards that the stripe already lacks.
-fn Stripe.shards_ending_before(self, offset: Size) -> List<Shard> {
-  List
-    .filled_by(@sizes.size, shard => Shard(shard))
-    .filter(shard => @start < @sizes[shard] < offset)
+  shards = source.read(read_start, read_end)
+  excerpt = Excerpt { code, sizes: source.sizes, start: read_start, shards }
+  piece = repair_windows(stripe, excerpt, window_columns, may_search)
+  draft.write(stripe.start, piece.shards)
+  take piece.regions
 }
 
 fn repair_windows(
-  code: Code,
   stripe: Stripe,
-  original: Matrix,
-  read_start: Size,
+  excerpt: Excerpt,
   window_columns: WindowColumns,
   may_search: Bool,
-) -> (Matrix, List<Region>) {
-  proved require original.height == code.shard_count()
-  proved require read_start <= stripe.start and stripe.end <= read_start + original.width
+) -> Piece {
+  proved require excerpt.shards.height == excerpt.code.shard_count()
+  proved require excerpt.start <= stripe.start
+    and stripe.end <= excerpt.start + excerpt.shards.width
   claim stripe.is_mapped(
-    code,
+    excerpt.code,
     window_columns,
-    original,
-    read_start,
-    result.0,
-    result.1,
+    excerpt.shards,
+    excerpt.start,
+    result.shards,
+    result.regions,
     stripe.end - stripe.start,
   )
 
-  checks = code.checks(stripe.missing)
-  margin = margin_of(code)
-
-  // From here on, columns are counted from `read_start`.
-  (stripe_start, stripe_end) = (stripe.start - read_start, stripe.end - read_start)
-  var repaired = original.columns(stripe_start, stripe_end), regions = List<Region>()
-  var next = stripe_start
-  while next < stripe_end {
+  checks = excerpt.code.checks(stripe.missing)
+  var shards = excerpt.columns(stripe.start, stripe.end), regions = List<Region>()
+  var next = stripe.start
+  while next < stripe.end {
     invariant stripe.is_mapped(
-      code,
+      excerpt.code,
       window_columns,
-      original,
-      read_start,
-      repaired,
+      excerpt.shards,
+      excerpt.start,
+      shards,
       regions,
-      next - stripe_start,
+      next - stripe.start,
     )
-    invariant next == stripe_end or (next - stripe_start) % window_columns == 0
-    invariant every column in next - stripe_start..repaired.width {
-      repaired.down(column) == original.down(stripe_start + column)
+    invariant next == stripe.end or (next - stripe.start) % window_columns == 0
+    invariant every column in next - stripe.start..shards.width {
+      shards.down(column) == excerpt.shards.down(stripe.start - excerpt.start + column)
     }
 
-    (start, end) = (next, min(next + window_columns, stripe_end))
+    (start, end) = (next, min(next + window_columns, stripe.end))
     next = end
-    found = original.columns(start, end)
-    prove every column in start - stripe_start..end - stripe_start {
-      stripe.is_lone(code, window_columns, original, read_start, column)
-        == code.is_lone(found, stripe.missing, 0, found.width, stripe_start + column - start)
+    found = excerpt.columns(start, end)
+    prove every column in start - stripe.start..end - stripe.start {
+      stripe.is_lone(excerpt.code, window_columns, excerpt.shards, excerpt.start, column)
+        == excerpt.code.is_lone(
+          found,
+          stripe.missing,
+          0,
+          found.width,
+          stripe.start + column - start,
+        )
     }
 
-    (wider_start, full_end) = (max(start - margin, 0), min(end + margin, original.width))
-    wider_end = min(full_end, stripe.readable_end - read_start)
-    repair = if checks is some(remaining) {
-      window.repair(
-        remaining,
-        found,
-        () => original.columns(wider_start, wider_end),
-        () => {
-          if wider_end == full_end { return none }
-          ending = stripe.shards_ending_before(read_start + full_end)
-          FullMargins { shards: original.columns(wider_start, full_end), ending }
-        },
-      ) else continue
-    } else {
-      window.give_up(found)
-    }
-
-    if may_search and repair.status is :doubtful and checks is some(remaining) {
-      wider = original.columns(wider_start, wider_end)
-      searched = search.repair(remaining, found, repair, wider, start - wider_start)
-      repaired.set_columns(start - stripe_start, searched.shards)
-      regions.append(regions_of(code, read_start + start, stripe.missing, found, searched))
-    } else {
-      repaired.set_columns(start - stripe_start, repair.shards)
-      regions.push(region_of(code, read_start + start, stripe.missing, found, repair))
-    }
+    neighbors = Neighbors { excerpt, start, end }
+    piece = repair_window(stripe.missing, checks, found, neighbors, may_search) else continue
+    shards.set_columns(start - stripe.start, piece.shards)
+    regions.append(take piece.regions)
   }
 
-  (repaired, regions)
+  Piece { shards, regions }
 }
 
-inline fn region_of(
+// Tries these in order, and returns none if the window is sound.
+// 1. If too many shards are missing to leave any checks, the window stays as it was found.
+// 2. It's repaired whole, by pooling it or else a column at a time.
+// 3. If that leaves unresolved columns, it's searched for the edges of its bursts.
+fn repair_window(
+  missing: [Shard],
+  checks: Checks?,
+  found: Matrix,
+  neighbors: Neighbors,
+  may_search: Bool,
+) -> Piece? {
+  spec code = neighbors.excerpt.code
+  proved require found.height == code.shard_count() and neighbors.surround(found)
+  proved require match checks {
+    some(remaining) => remaining.code == code and remaining.missing == missing
+    none => missing.size > code.parity_shards
+  }
+
+  claim match result {
+    some(piece) => piece.describes_window(code, neighbors.start, missing, found)
+    none => missing.is_empty() and code.fails_just(found, [])
+  }
+
+  remaining =
+    checks else return Piece.of_whole(neighbors.start, missing, found, window.give_up(found))
+  whole = try window.repair(remaining, found, neighbors)
+  if not may_search or whole.status is not :doubtful {
+    return Piece.of_whole(neighbors.start, missing, found, whole)
+  }
+
+  searched = search.repair(remaining, found, neighbors, whole)
+  regions = regions_of(remaining.code, neighbors.start, missing, found, searched)
+  Piece { shards: take searched.shards, regions }
+}
+
+// Each column of the window that begins at `start` is in a region that says what became of it.
+spec fn Piece.describes_window(
+  self,
   code: Code,
-  start: Size,
+  start: Int,
   missing: [Shard],
   found: Matrix,
-  repair: window.Repair,
-) -> Region {
-  proved require found.height == code.shard_count()
-    and repair.is_labeled_truly(code, missing, found)
-  proved require repair.restores_light_damage(code, missing, found)
+) -> Bool {
+  @shards.has_shape_of(found) and every column in 0..found.width {
+    (before, after) = (found.down(column), @shards.down(column))
+    is_lone = code.is_lone(found, missing, 0, found.width, column)
+    any region in @regions {
+      any status: Status {
+        describes(region, status, code, missing, start + column, before, after, is_lone)
+      }
+    }
+  }
+}
+
+// A window that wasn't searched has one status, and so one region.
+fn Piece.of_whole(start: Size, missing: [Shard], found: Matrix, take repair: Repair) -> Piece {
+  proved require repair.shards.has_shape_of(found) and found.height <= max_shards
   proved require matrix.is_rising(repair.failing_columns)
     and every column in repair.failing_columns { column < found.width }
-  proved require every column in 0..found.width {
-    repair.failing_columns.has(column)
-      == (repair.status is :unrepaired or not code.is_sound(repair.shards.down(column)))
-  }
 
-  claim every column in 0..found.width {
-    (before, after) = (found.down(column), repair.shards.down(column))
-    is_lone = code.is_lone(found, missing, 0, found.width, column)
-    describes(result, repair.status, code, missing, start + column, before, after, is_lone)
-  }
-
-  Region.of_repair(start, missing, found, repair)
+  region = Region.of_repair(start, missing, found, repair)
+  Piece { shards: take repair.shards, regions: [region] }
 }
 
 // Each of the first `count` columns of a searched window is in a region that has its status.

@@ -1,12 +1,11 @@
 import random
 import ./ordinary
-import ./samples { checks_of, shuffled_shards, sound_shards, spoil_column }
+import ./samples { checks_of, excerpt_of, shuffled_shards, sound_shards, spoil_column }
 
 // Repairs all of the columns as one stripe, with no shard missing, and no search to fall back on.
 fn repaired_in_windows(code: Code, found: Matrix, window_columns: WindowColumns) -> Matrix {
-  sizes = List.filled(found.height, found.width)
-  stripe = Stripe { start: 0, end: found.width, missing: [], readable_end: found.width, sizes }
-  repair_windows(code, stripe, found, 0, window_columns, may_search: false).0
+  stripe = Stripe { start: 0, end: found.width, missing: [] }
+  repair_windows(stripe, excerpt_of(code, found), window_columns, may_search: false).shards
 }
 
 // Without their neighbors, the last two columns look like zeros with four wrong parity shards.

@@ -2,6 +2,7 @@
 import random
 import ./code { Checks, Code, Shard }
 import ./matrix { Matrix }
+import ./neighbors { Excerpt }
 
 pub type FewShards = Int where 1 <= it <= 9
 pub data SmallCode { data_shards: FewShards, parity_shards: FewShards }
@@ -12,6 +13,11 @@ pub fn SmallCode.code(self) -> Code {
 
 pub fn checks_of(code: Code, missing: [Shard] = []) -> Checks {
   code.checks(missing) else panic("too many shards are missing")
+}
+
+// These columns, as the whole of an archive whose shards all end together.
+pub fn excerpt_of(code: Code, shards: Matrix) -> Excerpt {
+  Excerpt { code, sizes: List.filled(shards.height, shards.width), start: 0, shards }
 }
 
 pub fn sound_shards(code: Code, width: Size, edit rng: random.Rng) -> Matrix {

@@ -3,6 +3,7 @@
 import ./burst { answers_column, find_all, is_answer }
 import ./code { Checks, Code, Shard }
 import ./matrix { Matrix, is_rising }
+import ./neighbors { Neighbors }
 import ./status { Status }
 import ./window { Repair }
 
@@ -45,14 +46,14 @@ spec fn can_be_offered(checks: Checks, shards: Matrix, column: Int, bytes: [u8])
     and Status.less_certain.fits(checks.code, checks.missing, shards.down(column), bytes)
 }
 
-// Improves on `whole`, which is the window's doubtful repair. `wider` is the window again, with its
-// neighboring columns, of which `lead` come before it.
-pub fn repair(checks: Checks, found: Matrix, whole: Repair, wider: Matrix, lead: Size) -> Search {
+// Improves on `whole`, which is the window's doubtful repair. A burst may reach into the neighbors,
+// up to where a shard ends.
+pub fn repair(checks: Checks, found: Matrix, neighbors: Neighbors, whole: Repair) -> Search {
   proved require whole.status is :doubtful and checks.count() > 0
   proved require whole.is_labeled_truly(checks.code, checks.missing, found)
     and whole.restores_light_damage(checks.code, checks.missing, found)
     and checks.code.fails_just(whole.shards, whole.failing_columns)
-  proved require every column in 0..found.width { wider.down(lead + column) == found.down(column) }
+  proved require neighbors.surround(found)
   claim result.is_labeled_truly(checks.code, checks.missing, found)
 
   // No column is left unresolved that `whole` resolved, and none is labeled repaired.
@@ -66,7 +67,7 @@ pub fn repair(checks: Checks, found: Matrix, whole: Repair, wider: Matrix, lead:
     bytes = result.shards.down(column)
     bytes == whole.shards.down(column)
       or (result.statuses[column] is :less_certain
-        and is_answer(checks, wider, lead + column, bytes))
+        and is_answer(checks, neighbors.up_to_shard_end(), neighbors.lead() + column, bytes))
   }
 
   // Light damage is put right exactly, unless its column is less certain and isn't lone.
@@ -76,6 +77,7 @@ pub fn repair(checks: Checks, found: Matrix, whole: Repair, wider: Matrix, lead:
   claim result.is_unresolved.has(true)
     or every status in result.statuses { status is :less_certain }
 
+  (wider, lead) = (neighbors.up_to_shard_end(), neighbors.lead())
   offers = best_offers(checks, wider)
   damaged = checks.syndromes(found).nonzero_columns()
   lone = Set.of(window.lone_columns(checks, damaged))

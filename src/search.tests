@@ -1,15 +1,16 @@
 import random
 import ./code { Code }
-import ./samples { checks_of, sound_shards, spoil_column }
+import ./samples { checks_of, excerpt_of, sound_shards, spoil_column }
 
 const ten_and_six = Code { data_shards: 10, parity_shards: 6 }
 
-// Searches the window from `start` up to `end`, whose neighbors are the rest of the columns.
-fn searched(checks: Checks, wider: Matrix, start: Size, end: Size) -> Search {
-  found = wider.columns(start, end)
-  whole = window.repair(checks, found, () => wider, () => none) else panic("the window is damaged")
+// Searches the window from `start` up to `end` of these columns.
+fn searched(checks: Checks, shards: Matrix, start: Size, end: Size) -> Search {
+  excerpt = excerpt_of(checks.code, shards)
+  (found, neighbors) = (shards.columns(start, end), Neighbors { excerpt, start, end })
+  whole = window.repair(checks, found, neighbors) else panic("the window is damaged")
   expect whole.status is :doubtful
-  repair(checks, found, whole, wider, start)
+  repair(checks, found, neighbors, whole)
 }
 
 // Each part's status, width and failing columns.

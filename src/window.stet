@@ -2,6 +2,7 @@
 import ./code { Checks, Code, Shard, matches_outside }
 import ./distance
 import ./matrix { Matrix, is_rising }
+import ./neighbors { Neighbors }
 import ./ordinary
 import ./parity { changes, is_among }
 import ./pooled
@@ -58,18 +59,8 @@ spec fn has_heavy_column(checks: Checks, found: Matrix) -> Bool {
   any column in 0..found.width { not ordinary.is_light(checks, found.down(column)) }
 }
 
-// A window with all of its neighboring columns, and the shards that end among those that follow it.
-pub data FullMargins { shards: Matrix, ending: List<Shard> }
-
-// Returns none if nothing is missing and every column already checks. `with_margins` gives the
-// window again, with its neighboring columns as far as a shard's end. If that left any out,
-// `with_full_margins` gives them all.
-pub fn repair(
-  checks: Checks,
-  found: Matrix,
-  with_margins: fn() -> Matrix,
-  with_full_margins: fn() -> FullMargins?,
-) -> Repair? {
+// Returns none if nothing is missing and every column already checks.
+pub fn repair(checks: Checks, found: Matrix, neighbors: Neighbors) -> Repair? {
   // No damage is overlooked, and a sound window is left alone.
   claim (result is none) == (checks.missing.is_empty() and checks.code.fails_just(found, []))
 
@@ -124,9 +115,7 @@ pub fn repair(
     return none
   }
 
-  culprits =
-    find_culprits(checks, syndromes, with_margins) else pool_past_ends(checks, with_full_margins)
-  proposal = propose(checks, found, syndromes, culprits)
+  proposal = propose(checks, found, syndromes, find_culprits(checks, syndromes, neighbors))
   if checks.code.failing_columns(proposal.shards) != proposal.failing_columns {
     panic("a repair doesn't pass the parity checks that it was solved from")
   }
@@ -184,26 +173,33 @@ pub fn give_up(found: Matrix) -> Repair {
   Repair { status: :unrepaired, shards: found, failing_columns }
 }
 
-// A burst may reach just a column or two into a window, and so few equations can have no answer, or
-// a wrong one by chance. So beyond the ordinary limit, the answer with the margins comes first. The
-// window's own stands if they have none, as when they hold some other burst.
-fn find_culprits(checks: Checks, syndromes: Matrix, with_margins: fn() -> Matrix) -> List<Shard>? {
+// Pools the window, and takes the first of these answers that there is:
+// 1. Its own, if that's within the ordinary limit.
+// 2. The one with its neighbors, up to where a shard ends. A burst may reach just a column or two
+//    into a window, and so few equations can have no answer, or a wrong one by chance.
+// 3. Its own, as when the neighbors hold some other burst.
+// 4. The one with all of its neighbors, if a shard ends among them.
+fn find_culprits(checks: Checks, syndromes: Matrix, neighbors: Neighbors) -> List<Shard>? {
   claim if result is some(culprits) { culprits.size < checks.count() }
 
   own = pooled.culprits(checks, syndromes)
   if own is some(culprits) and ordinary.is_within_limit(checks, culprits.size) { return own }
-  pooled.culprits(checks, checks.syndromes(with_margins())) else own
+
+  with_neighbors = pooled.culprits(checks, checks.syndromes(neighbors.up_to_shard_end()))
+  with_neighbors else own else pool_past_ends(checks, neighbors)
 }
 
 // The ending shards count as missing in the pooling. But the window has their bytes, which may be
 // wrong, so they're returned among the culprits.
-fn pool_past_ends(checks: Checks, with_full_margins: fn() -> FullMargins?) -> List<Shard>? {
+fn pool_past_ends(checks: Checks, neighbors: Neighbors) -> List<Shard>? {
   claim if result is some(culprits) { culprits.size < checks.count() }
 
-  full = try with_full_margins()
-  fewer = try checks.code.checks(checks.missing + full.ending)
-  others = try pooled.culprits(fewer, fewer.syndromes(full.shards))
-  others + full.ending
+  ending = neighbors.ending_shards()
+  if ending.is_empty() { return none }
+
+  fewer = try checks.code.checks(checks.missing + ending)
+  others = try pooled.culprits(fewer, fewer.syndromes(neighbors.in_full()))
+  others + ending
 }
 
 fn propose(

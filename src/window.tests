@@ -1,12 +1,15 @@
 import random
 import ./code { Code }
 import ./model
-import ./samples { SmallCode, checks_of, shuffled_shards, sound_shards, spoil_column, spoiled }
+import ./samples {
+  SmallCode, checks_of, excerpt_of, shuffled_shards, sound_shards, spoil_column, spoiled,
+}
 
 const ten_and_four = Code { data_shards: 10, parity_shards: 4 }
 
 fn repair_of(checks: Checks, found: Matrix) -> Repair? {
-  repair(checks, found, () => found, () => none)
+  excerpt = excerpt_of(checks.code, found)
+  repair(checks, found, Neighbors { excerpt, start: 0, end: found.width })
 }
 
 test "damage within the limit is repaired, however it's scattered" (small: SmallCode, seed: u32) {
