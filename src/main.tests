@@ -1,12 +1,11 @@
 // These tests run the real main on a simulated machine.
 import file_details
-import json
 import random
 import server/scenarios {
   CommandResult, check_concurrent, power_loss, read_file, read_file_bytes, remove_file, run_command,
   write_file,
 }
-import ./archive { Manifest }
+import ./code { Shard }
 import ./model
 import ./run_model { Archive, Outcome }
 import ./samples { shuffled_shards, sound_shards, spoil_column }
@@ -17,14 +16,29 @@ const names: List<Text> = [
   "parity-000", "parity-001", "parity-002", "parity-003",
 ]
 
+// Runs a test on a machine that has a file named "scans".
+fn with_scans(take scans: List<u8>, scene: fn()) {
+  scenarios.run(main, autostart: false, files: [("scans", scans)], () => scene())
+}
+
 // Runs a test on a machine whose folder "sound" has 4 data and 4 parity shards of this size.
 fn with_archive(shard_bytes: Size, scene: fn()) {
   var rng = random.new(1)
-  scans = rng.bytes(4 * shard_bytes)
-  scenarios.run(main, autostart: false, files: [("scans", scans)], () => {
+  with_scans(rng.bytes(4 * shard_bytes), () => {
     expect run_command("encode scans --out sound --data 4 --parity 4") == CommandResult {}
     scene()
   })
+}
+
+// The counts needn't be valid.
+fn manifest(data_shards: Int, parity_shards: Int, content_bytes: Int) -> List<u8> {
+  code = "\{\"data_shards\":{data_shards},\"parity_shards\":{parity_shards}}"
+  "\{\"code\":{code},\"content_bytes\":{content_bytes}}".into_bytes()
+}
+
+// Runs a test on a machine whose folder "aged" has this archive.json, and no shards yet.
+fn with_manifest(take contents: List<u8>, scene: fn()) {
+  scenarios.run(main, autostart: false, files: [("aged/archive.json", contents)], () => scene())
 }
 
 fn shard(folder: Str, name: Str) -> List<u8> {
@@ -137,8 +151,7 @@ test "age refuses damage that the archive has no place for" with scenarios {
 
 test "a sound archive is copied, with an empty map" with scenarios {
   with_archive(each(0, 1, 100), () => {
-    expect run_command("repair sound --out fixed")
-      == CommandResult { stdout: "No damage was found.\n" }
+    expect run_command("repair sound --out fixed") == no_damage()
     expect shards("fixed") == shards("sound")
     expect read_file("fixed/archive.json") == read_file("sound/archive.json")
     expect read_file("fixed/damage-map.tsv") == "shard\tstart\tend\tcount\tfault\tstatus\n"
@@ -150,13 +163,8 @@ test "damage within the limit is repaired with any window, and the originals sta
   with_archive(100, () => {
     age("sound data-001 parity-002 --start 30 --length 50 --out aged")
     before = shards("aged")
-    expect run_command("repair aged --out fixed --window {window}") == CommandResult {
-      stdout: """
-        data-001: 50 wrong bytes, repaired
-        parity-002: 50 wrong bytes, repaired
-        All damage was within the ordinary limit, and has been repaired.\n
-        """,
-    }
+    expect run_command("repair aged --out fixed --window {window}")
+      == repaired(["data-001: 50 wrong bytes, repaired", "parity-002: 50 wrong bytes, repaired"])
 
     expect map_lines() == ["data-001 30 80 50 wrong repaired", "parity-002 30 80 50 wrong repaired"]
     expect shards("fixed") == shards("sound") and shards("aged") == before
@@ -166,15 +174,11 @@ test "damage within the limit is repaired with any window, and the originals sta
 test "a burst beyond the limit is repaired across stripes, and is less certain" with scenarios {
   with_archive(66_000, () => {
     age("sound data-000 data-003 parity-001 --start 65500 --length 100 --out aged")
-    expect run_command("repair aged --out fixed") == CommandResult {
-      exit_code: 3,
-      stdout: """
-        data-000: 100 wrong bytes, less-certain
-        data-003: 100 wrong bytes, less-certain
-        parity-001: 100 wrong bytes, less-certain
-        Every column now checks, but some repairs are less certain.\n
-        """,
-    }
+    expect run_command("repair aged --out fixed") == less_certain([
+      "data-000: 100 wrong bytes, less-certain",
+      "data-003: 100 wrong bytes, less-certain",
+      "parity-001: 100 wrong bytes, less-certain",
+    ])
 
     expect map_lines() == ["data-000", "data-003", "parity-001"].map(
       name => "{name} 65500 65600 100 wrong less-certain"
@@ -197,8 +201,7 @@ test "a burst that reaches one column into another window is repaired whole" wit
 fn with_shards(contents: [Str], padding: Size = 0, scene: fn()) {
   code = Code { data_shards: 2, parity_shards: contents.size - 2 }
   size = max(contents[0].size, contents[1].size)
-  manifest = json.encode(Manifest { code, content_bytes: 2 * size - padding })
-  scenarios.run(main, autostart: false, files: [("aged/archive.json", copy manifest.bytes)], () => {
+  with_manifest(manifest(2, code.parity_shards, 2 * size - padding), () => {
     for index, bytes in contents {
       if not bytes.is_empty() { write_file("aged/{archive.shard_name(code, index)}", bytes) }
     }
@@ -207,32 +210,49 @@ fn with_shards(contents: [Str], padding: Size = 0, scene: fn()) {
   })
 }
 
-// Expects a less certain repair, whose copy has one of these letters all through each shard.
-fn expect_mended_to(letters: Str, summary: [Str]) {
-  expect run_command("repair aged --out fixed") == less_certain(summary)
+// What a repair prints, and its exit code, for each of the ways that it can end.
+fn no_damage() -> CommandResult { CommandResult { stdout: "No damage was found.\n" } }
 
+fn repaired(lines: [Str]) -> CommandResult {
+  report(0, lines, "All damage was within the ordinary limit, and has been repaired.")
+}
+
+fn less_certain(lines: [Str]) -> CommandResult {
+  report(3, lines, "Every column now checks, but some repairs are less certain.")
+}
+
+fn unrepaired(lines: [Str]) -> CommandResult {
+  report(1, lines, "Some damage couldn't be repaired.")
+}
+
+fn report(exit_code: u8, lines: [Str], closing: Str) -> CommandResult {
+  CommandResult { exit_code, stdout: "{lines.join("\n")}\n{closing}\n" }
+}
+
+// Expects the copy "fixed" to have one of these letters all through each shard, but for these runs
+// of columns. Those have to be as they were found, and each has to have its own line in the map.
+fn expect_mended_to(letters: Str, but_for: [(Int, Int)] = []) {
   code = Code { data_shards: 2, parity_shards: letters.size - 2 }
   size = shard("aged", "data-001").size
   for index, letter in letters.bytes {
-    expect shard("fixed", archive.shard_name(code, index)) == List.filled(size, letter)
+    name = archive.shard_name(code, index)
+    found = read_file_bytes("aged/{name}") else List.filled(size, u8(0))
+    var expected = List.filled(size, letter)
+    for (start, end) in but_for { expected[start..end].copy_from(found[start..end]) }
+    expect shard("fixed", name) == expected
   }
 
-  expect run_command("repair fixed --out again")
-    == CommandResult { stdout: "No damage was found.\n" }
-}
-
-fn less_certain(summary: [Str]) -> CommandResult {
-  lines = summary.map(line => "{line}, less-certain\n").join("")
-  CommandResult {
-    exit_code: 3,
-    stdout: lines + "Every column now checks, but some repairs are less certain.\n",
+  expect map_lines().filter(line => line.starts_with("unknown"))
+    == but_for.map(((start, end)) => "unknown {start} {end} {end - start} unresolved unrepaired")
+  if but_for.is_empty() {
+    expect run_command("repair fixed --out again") == no_damage()
   }
 }
 
 // In each of the next five tests, the burst's shards could also account for the light column.
 test "light damage far from a burst gets its own answer, and is less certain" with scenarios {
   var rng = random.new(1)
-  scenarios.run(main, autostart: false, files: [("scans", List.filled(40_960, u8(0)))], () => {
+  with_scans(List.filled(40_960, u8(0)), () => {
     zeros = List.filled(4096, u8(0))
     expect run_command("encode scans --out aged") == CommandResult {}
     for index in 0..5 {
@@ -259,16 +279,20 @@ test "with four parity shards, a column is lone nine columns after a burst" with
     "iiiiiiiiiiiiiiuiiiii",
   ]
 
-  with_shards(contents, () => expect_mended_to("ZeK0-i", [
-    "data-000: 6 wrong bytes",
-    "data-001: 6 wrong bytes",
-    "parity-000: 6 wrong bytes",
-    "parity-001: 1 wrong byte",
-    "parity-003: 1 wrong byte",
-  ]))
+  with_shards(contents, () => {
+    expect run_command("repair aged --out fixed") == less_certain([
+      "data-000: 6 wrong bytes, less-certain",
+      "data-001: 6 wrong bytes, less-certain",
+      "parity-000: 6 wrong bytes, less-certain",
+      "parity-001: 1 wrong byte, less-certain",
+      "parity-003: 1 wrong byte, less-certain",
+    ])
+
+    expect_mended_to("ZeK0-i")
+  })
 }
 
-test "eight columns after it, a column takes the pooled answer" with scenarios {
+test "with four parity shards, a column eight after a burst is pooled with it" with scenarios {
   contents = [
     "R=8#OzZZZZZZZZZZZZZZ",
     "=zYsh6eeeeeeeeeeeeee",
@@ -280,9 +304,9 @@ test "eight columns after it, a column takes the pooled answer" with scenarios {
 
   with_shards(contents, () => {
     expect run_command("repair aged --out fixed") == less_certain([
-      "data-000: 7 wrong bytes",
-      "data-001: 7 wrong bytes",
-      "parity-000: 7 wrong bytes",
+      "data-000: 7 wrong bytes, less-certain",
+      "data-001: 7 wrong bytes, less-certain",
+      "parity-000: 7 wrong bytes, less-certain",
     ])
   })
 }
@@ -297,13 +321,17 @@ test "a window's first column can be lone, and a heavy lone one is pooled" with 
     "uiiiiiiiiiiiiiiiiiiiiiiii",
   ]
 
-  with_shards(contents, () => expect_mended_to("ZeK0-i", [
-    "data-000: 7 wrong bytes",
-    "data-001: 7 wrong bytes",
-    "parity-000: 7 wrong bytes",
-    "parity-001: 1 wrong byte",
-    "parity-003: 1 wrong byte",
-  ]))
+  with_shards(contents, () => {
+    expect run_command("repair aged --out fixed") == less_certain([
+      "data-000: 7 wrong bytes, less-certain",
+      "data-001: 7 wrong bytes, less-certain",
+      "parity-000: 7 wrong bytes, less-certain",
+      "parity-001: 1 wrong byte, less-certain",
+      "parity-003: 1 wrong byte, less-certain",
+    ])
+
+    expect_mended_to("ZeK0-i")
+  })
 }
 
 test "a column is lone among missing bytes, and its own answer rebuilds them" with scenarios {
@@ -317,14 +345,18 @@ test "a column is lone among missing bytes, and its own answer rebuilds them" wi
     "rrrrrrrrrrrrrrrr+rrr",
   ]
 
-  with_shards(contents, () => expect_mended_to("WnKAu4r", [
-    "data-000: 20 missing bytes",
-    "data-001: 6 wrong bytes",
-    "parity-000: 6 wrong bytes",
-    "parity-001: 6 wrong bytes",
-    "parity-003: 1 wrong byte",
-    "parity-004: 1 wrong byte",
-  ]))
+  with_shards(contents, () => {
+    expect run_command("repair aged --out fixed") == less_certain([
+      "data-000: 20 missing bytes, less-certain",
+      "data-001: 6 wrong bytes, less-certain",
+      "parity-000: 6 wrong bytes, less-certain",
+      "parity-001: 6 wrong bytes, less-certain",
+      "parity-003: 1 wrong byte, less-certain",
+      "parity-004: 1 wrong byte, less-certain",
+    ])
+
+    expect_mended_to("WnKAu4r")
+  })
 }
 
 test "a burst that begins just before a short shard ends is repaired whole" with scenarios {
@@ -341,36 +373,14 @@ test "a burst that begins just before a short shard ends is repaired whole" with
 
   with_shards(contents, () => {
     expect run_command("repair aged --out fixed {options}") == less_certain([
-      "data-000: 11 wrong bytes",
-      "data-001: 11 wrong bytes",
-      "parity-000: 11 wrong bytes",
-      "parity-004: 14 missing bytes",
+      "data-000: 11 wrong bytes, less-certain",
+      "data-001: 11 wrong bytes, less-certain",
+      "parity-000: 11 wrong bytes, less-certain",
+      "parity-004: 14 missing bytes, less-certain",
     ])
 
-    expect_mended_but_for([], "WnKAu4r")
+    expect_mended_to("WnKAu4r")
   })
-}
-
-fn unrepaired(summary: [Str]) -> CommandResult {
-  lines = summary.map(line => "{line}\n").join("")
-  CommandResult { exit_code: 1, stdout: lines + "Some damage couldn't be repaired.\n" }
-}
-
-// Expects a copy that has one of these letters all through each shard, but for these runs of
-// columns. Those have to be as they were found, and each has to have its own line in the map.
-fn expect_mended_but_for(runs: [(Int, Int)], letters: Str) {
-  code = Code { data_shards: 2, parity_shards: letters.size - 2 }
-  size = shard("aged", "data-001").size
-  for index, letter in letters.bytes {
-    name = archive.shard_name(code, index)
-    found = read_file_bytes("aged/{name}") else List.filled(size, u8(0))
-    var expected = List.filled(size, letter)
-    for (start, end) in runs { expected[start..end].copy_from(found[start..end]) }
-    expect shard("fixed", name) == expected
-  }
-
-  expect map_lines().filter(line => line.starts_with("unknown"))
-    == runs.map(((start, end)) => "unknown {start} {end} {end - start} unresolved unrepaired")
 }
 
 test "two bursts in one window are both repaired, unless the search is off" with scenarios {
@@ -384,15 +394,16 @@ test "two bursts in one window are both repaired, unless the search is off" with
   ]
 
   with_shards(contents, () => {
-    expect_mended_to("ZeK0-i", [
-      "data-000: 10 wrong bytes",
-      "data-001: 10 wrong bytes",
-      "parity-000: 10 wrong bytes",
-      "parity-001: 8 wrong bytes",
-      "parity-002: 8 wrong bytes",
-      "parity-003: 8 wrong bytes",
+    expect run_command("repair aged --out fixed") == less_certain([
+      "data-000: 10 wrong bytes, less-certain",
+      "data-001: 10 wrong bytes, less-certain",
+      "parity-000: 10 wrong bytes, less-certain",
+      "parity-001: 8 wrong bytes, less-certain",
+      "parity-002: 8 wrong bytes, less-certain",
+      "parity-003: 8 wrong bytes, less-certain",
     ])
 
+    expect_mended_to("ZeK0-i")
     expect run_command("repair aged --out whole --whole-windows")
       == unrepaired(["unknown: 18 unresolved columns, unrepaired"])
   })
@@ -417,7 +428,7 @@ test "stray bytes in a burst cost their own columns, and the copy is refused" wi
       "unknown: 2 unresolved columns, unrepaired",
     ])
 
-    expect_mended_but_for([(9, 10), (20, 21)], "ZeK0-i")
+    expect_mended_to("ZeK0-i", but_for: [(9, 10), (20, 21)])
     expect_refused_as_failed_copy("fixed")
   })
 }
@@ -440,7 +451,7 @@ test "a stretch reaches into the window before, and a shorter burst is missed" w
       "unknown: 7 unresolved columns, unrepaired",
     ])
 
-    expect_mended_but_for([(19, 26)], "ZeK0-i")
+    expect_mended_to("ZeK0-i", but_for: [(19, 26)])
   })
 }
 
@@ -454,14 +465,18 @@ test "a light column at the end of a burst keeps its own answer" with scenarios 
     "iiiiiiii;iirR7~Xk4#4",
   ]
 
-  with_shards(contents, () => expect_mended_to("ZeK0-i", [
-    "data-000: 8 wrong bytes",
-    "data-001: 8 wrong bytes",
-    "parity-000: 8 wrong bytes",
-    "parity-001: 10 wrong bytes",
-    "parity-002: 9 wrong bytes",
-    "parity-003: 10 wrong bytes",
-  ]))
+  with_shards(contents, () => {
+    expect run_command("repair aged --out fixed") == less_certain([
+      "data-000: 8 wrong bytes, less-certain",
+      "data-001: 8 wrong bytes, less-certain",
+      "parity-000: 8 wrong bytes, less-certain",
+      "parity-001: 10 wrong bytes, less-certain",
+      "parity-002: 9 wrong bytes, less-certain",
+      "parity-003: 10 wrong bytes, less-certain",
+    ])
+
+    expect_mended_to("ZeK0-i")
+  })
 }
 
 test "where two bursts' answers tie, the column stays unresolved" with scenarios {
@@ -485,7 +500,7 @@ test "where two bursts' answers tie, the column stays unresolved" with scenarios
       "unknown: 1 unresolved column, unrepaired",
     ])
 
-    expect_mended_but_for([(8, 9)], "ZeK0-i")
+    expect_mended_to("ZeK0-i", but_for: [(8, 9)])
   })
 }
 
@@ -514,7 +529,7 @@ test "missing bytes are less certain, doubtful or unrepaired, as their columns a
       "unknown: 1 unresolved column, unrepaired",
     ])
 
-    expect_mended_but_for([(15, 16)], "WnKAu4r")
+    expect_mended_to("WnKAu4r", but_for: [(15, 16)])
     expect map_lines().filter(line => line.starts_with("data-000")) == [
       "data-000 0 2 2 missing doubtful",
       "data-000 2 15 13 missing less-certain",
@@ -533,17 +548,17 @@ test "missing bytes that weren't rebuilt are unrepaired, amid doubtful ones" wit
       "unknown: 3 unresolved columns, unrepaired",
     ])
 
-    expect_mended_but_for([(3, 6)], "ZeK0-i")
+    expect_mended_to("ZeK0-i", but_for: [(3, 6)])
     expect map_lines()[..2]
       == ["data-000 0 12 9 missing doubtful", "data-000 3 6 3 missing unrepaired"]
     expect repair_and_list().stdout.contains("\nsuspect: 0 up to 24\n")
   })
 }
 
-test "they share a total with those of columns that lack too many shards" with scenarios {
+test "a shard's unrepaired bytes have one total, however their columns were lost" with scenarios {
   contents = ["", "eeeKn-eeee", "KKKa9bKKKK", "000p^\{0000", "----------", "iiiiiiiiiiii"]
   with_shards(contents, () => {
-    write_manifest("aged", 2, 4, 24)
+    write_file("aged/archive.json", manifest(2, 4, 24))
     expect run_command("repair aged --out fixed") == unrepaired([
       "data-000: 7 missing bytes, doubtful",
       "data-000: 5 missing bytes, unrepaired",
@@ -617,12 +632,12 @@ test "less certain repairs aren't suspect" with scenarios {
 
   with_shards(contents, () => {
     expect repair_and_list() == less_certain([
-      "data-000: 10 wrong bytes",
-      "data-001: 10 wrong bytes",
-      "parity-000: 10 wrong bytes",
-      "parity-001: 8 wrong bytes",
-      "parity-002: 8 wrong bytes",
-      "parity-003: 8 wrong bytes",
+      "data-000: 10 wrong bytes, less-certain",
+      "data-001: 10 wrong bytes, less-certain",
+      "parity-000: 10 wrong bytes, less-certain",
+      "parity-001: 8 wrong bytes, less-certain",
+      "parity-002: 8 wrong bytes, less-certain",
+      "parity-003: 8 wrong bytes, less-certain",
     ])
   })
 }
@@ -650,7 +665,7 @@ test "a suspect run carries on into the next shard, but not the padding" with sc
   })
 }
 
-test "all of a line's columns are suspect, once, whatever its count" with scenarios {
+test "all the columns of a map's line are suspect, once, whatever its count" with scenarios {
   contents = [
     "ZZZZZZZZZZ]8-NZZZZZZZZZZZZZZZZ",
     "eeeeeeeeeex>m]eeeeeeeeeeeweeee",
@@ -719,7 +734,7 @@ test "a suspect run crosses windows, and its offsets have no commas" with scenar
   })
 }
 
-test "a shard that's all padding isn't listed, and a run can span many shards" with scenarios {
+test "a suspect run can span many shards, but not one that's all padding" with scenarios {
   with_archive(0, () => {
     write_file("five", [1, 2, 4, 8, 16])
     expect run_command("encode five --out discs --data 4 --parity 1") == CommandResult {}
@@ -731,7 +746,7 @@ test "a shard that's all padding isn't listed, and a run can span many shards" w
 
 // The second window has a line for every shard, and none touches another. Its last line is the
 // earliest, and carries on the run that the first window ends with.
-test "a run is still joined when the longest possible region comes between" with scenarios {
+test "a suspect run is joined even across the longest possible region" with scenarios {
   contents = [
     "ZZZZZZZZZZZZZZZqxZ!ZZZZZZZZZZZZZ",
     "eeeeeeeeeeeeeee7Keee!eeeeeeeeeee",
@@ -806,7 +821,7 @@ test "with as many shards missing as there's parity, the rebuild is unchecked" w
   })
 }
 
-test "with more missing than that, they're zeros and the rest is copied" with scenarios {
+test "with more shards missing than there's parity, the copy has zeros for them" with scenarios {
   with_archive(10, () => {
     survivors = copy shards("sound")[5..]
     for name in names[..5] { remove_file("sound/{name}") }
@@ -856,16 +871,12 @@ fn has_folder(name: Str) -> Bool {
 
 test "a copy that couldn't be repaired is refused, until its map is removed" with scenarios {
   with_shards(["sutra", "", "", ""], () => {
-    expect run_command("repair aged --out fixed") == CommandResult {
-      exit_code: 1,
-      stdout: """
-        data-001: 5 missing bytes, unrepaired
-        parity-000: 5 missing bytes, unrepaired
-        parity-001: 5 missing bytes, unrepaired
-        unknown: 5 unresolved columns, unrepaired
-        Some damage couldn't be repaired.\n
-        """,
-    }
+    expect run_command("repair aged --out fixed") == unrepaired([
+      "data-001: 5 missing bytes, unrepaired",
+      "parity-000: 5 missing bytes, unrepaired",
+      "parity-001: 5 missing bytes, unrepaired",
+      "unknown: 5 unresolved columns, unrepaired",
+    ])
 
     expect_refused_as_failed_copy("fixed")
     remove_file("fixed/damage-map.tsv")
@@ -919,8 +930,7 @@ test "a map may have notes, CR LF, a byte order mark and no last newline" with s
       "parity-001\t3\t5\t2\tmissing\tless-certain",
     ]))
     for name in ["parity-004.bak", "data-2"] { write_file("aged/{name}", "x") }
-    expect run_command("repair aged --out fixed")
-      == CommandResult { stdout: "No damage was found.\n" }
+    expect run_command("repair aged --out fixed") == no_damage()
   })
 }
 
@@ -968,7 +978,7 @@ fn garbled(line: Str, from: Size, edit rng: random.Rng) -> Text {
   line[..at] + ["", line[at + 1..], other + line[at..], other + line[at + 1..] + " "][rng.below(4)]
 }
 
-test "one line that's unrepaired or can't be read gets a copy refused" (seed: u32) with scenarios {
+test "one unrepaired or unreadable line in its map gets a copy refused" (seed: u32) with scenarios {
   var rng = random.new(seed)
   var lines = any_clear_map(edit rng)
   (at, fields) = (any_later_place(lines, edit rng), "data-000\t0\t10\t10\tmissing\t")
@@ -1062,16 +1072,10 @@ test "repair won't write in or over an archive" with scenarios {
 
 test "a manifest that's invalid, or that no shard agrees with, is refused" with scenarios {
   with_archive(10, () => {
-    write_file(
-      "sound/archive.json",
-      `{"code":{"data_shards":4,"parity_shards":4},"content_bytes":8}`,
-    )
+    write_file("sound/archive.json", manifest(4, 4, 8))
     expect run_command("repair sound --out fixed")
       == trouble("no shard has the 2 bytes that archive.json implies")
-    write_file(
-      "sound/archive.json",
-      `{"code":{"data_shards":200,"parity_shards":56},"content_bytes":8}`,
-    )
+    write_file("sound/archive.json", manifest(200, 56, 8))
     expect run_command("repair sound --out fixed")
       == trouble(`archive.json isn't valid: "code": there can't be more than 255 shards`)
   })
@@ -1081,14 +1085,9 @@ fn expect_refused_for_uncounted(folder: Str, name: Str) {
   expect_refused(folder, "archive.json doesn't count {name}, which is in the folder")
 }
 
-fn write_manifest(folder: Str, data_shards: ShardCount, parity_shards: ShardCount, size: Size) {
-  manifest = Manifest { code: Code { data_shards, parity_shards }, content_bytes: size }
-  write_file("{folder}/archive.json", json.encode(manifest))
-}
-
 test "a manifest that counts too few parity shards is refused" with scenarios {
   with_shards(["ZZZZZ", "eeeee", "KKKKK", "00000", "-----", "iiiii"], () => {
-    write_manifest("aged", 2, 2, 10)
+    write_file("aged/archive.json", manifest(2, 2, 10))
     expect_refused_for_uncounted("aged", "parity-002")
   })
 }
@@ -1097,7 +1096,10 @@ test "whatever the manifest counts, no shard is silently left out" (seed: u32) w
   var rng = random.new(seed)
   (data_shards, parity_shards) = (rng.between(1, 6), rng.between(1, 6))
   with_archive(10, () => {
-    write_manifest("sound", data_shards, parity_shards, [40, 10 * data_shards][rng.below(2)])
+    write_file(
+      "sound/archive.json",
+      manifest(data_shards, parity_shards, [40, 10 * data_shards][rng.below(2)]),
+    )
     lost = rng.sample(names, rng.below(3))
     for name in lost { remove_file("sound/{name}") }
 
@@ -1138,8 +1140,7 @@ test "only a name that's exactly a shard's counts, whatever it holds" (seed: u32
     if uncounted.min() is some(first) {
       expect_refused_for_uncounted("sound", first)
     } else {
-      expect run_command("repair sound --out fixed")
-        == CommandResult { stdout: "No damage was found.\n" }
+      expect run_command("repair sound --out fixed") == no_damage()
       age("sound data-000 --out aged")
     }
   })
@@ -1171,10 +1172,7 @@ test "surplus is left out if no longer size is more common than the right one" w
 test "missing shards don't vouch for a manifest that says the archive is empty" with scenarios {
   missing_count = each(1, 4, 7)
   with_archive(100, () => {
-    write_file(
-      "sound/archive.json",
-      `{"code":{"data_shards":4,"parity_shards":4},"content_bytes":0}`,
-    )
+    write_file("sound/archive.json", manifest(4, 4, 0))
     for name in names[..missing_count] { remove_file("sound/{name}") }
     expect run_command("repair sound --out fixed")
       == trouble("more shards have 100 bytes than the 0 that archive.json implies")
@@ -1198,7 +1196,7 @@ test "whatever fails, the originals stay, and a copy that has a manifest is whol
 }
 
 // Each short shard starts a new stripe, and the cores share the copy's files.
-test "that holds for several stripes too, in whatever order they finish" with scenarios {
+test "whatever fails, a finished copy of several stripes is whole and in order" with scenarios {
   with_archive(40, () => {
     age("sound data-001 --out aged")
     write_file("aged/data-002", shard("sound", "data-002")[..10])
@@ -1279,10 +1277,8 @@ fn expect_as_modeled(archive: Archive, window: Int) -> List<run_model.Window> {
 
 fn expect_outcome(archive: Archive, options: Str, expected: Outcome) {
   data_shards = archive.files.size - archive.parity
-  code = Code { data_shards, parity_shards: archive.parity }
-  manifest = json.encode(Manifest { code, content_bytes: archive.content_bytes() })
   shard_names = List.filled_by(archive.files.size, index => archive.name_of(index))
-  scenarios.run(main, autostart: false, files: [("aged/archive.json", copy manifest.bytes)], () => {
+  with_manifest(manifest(data_shards, archive.parity, archive.content_bytes()), () => {
     for index, file in archive.files {
       if not file.is_empty() { write_file("aged/{shard_names[index]}", file) }
     }
@@ -1308,8 +1304,7 @@ fn expect_outcome(archive: Archive, options: Str, expected: Outcome) {
       if exit_code == 1 {
         expect_refused_as_failed_copy("fixed")
       } else {
-        expect run_command("repair fixed --out again")
-          == CommandResult { stdout: "No damage was found.\n" }
+        expect run_command("repair fixed --out again") == no_damage()
       }
     }
 
@@ -1330,7 +1325,7 @@ test "a whole run's copy, map, totals, suspect list and exit code are the model'
   _ = expect_as_modeled(any_archive(0, edit rng), any_window(edit rng))
 }
 
-test "they're the model's across the edge of a stripe too" (seed: u32) with scenarios {
+test "a run matches the model across the edge of a stripe" (seed: u32) with scenarios {
   var rng = random.new(seed)
   window = 1 + rng.below(2)
   lead = repair.max_windows_per_stripe * window - rng.below(12)
@@ -1338,7 +1333,7 @@ test "they're the model's across the edge of a stripe too" (seed: u32) with scen
 }
 
 // Generated seeds could all be dull without anyone noticing.
-test "they're the model's for every status, and for pooling with neighbors" with scenarios {
+test "runs match the model for every status, and for pooling with neighbors" with scenarios {
   set_time_limit(120s)
   var rng = random.new(1), windows = List<run_model.Window>()
   for _ in 0..300 {
@@ -1383,9 +1378,19 @@ test "missing bytes are unrepaired just where the copy's columns still fail" (se
   })
 }
 
+// Returns a sound column that's zero but for the first `parity + 1` shards in this order. Adding
+// the last two of those bytes to a column makes it a decoy, which has light damage that a burst in
+// the other shards could account for.
+fn decoy_bytes(code: Code, order: [Shard], edit rng: random.Rng) -> List<u8> {
+  parity = code.parity_shards
+  var column = Matrix.zeros(code.shard_count(), 1)
+  column.row(order[parity])[0] = u8(1 + rng.below(255))
+  code.rebuild(edit column, order[..parity])
+  column.column(0)
+}
+
 // Makes an archive with a burst that takes pooling, and a few columns elsewhere that each have one
-// more wrong byte, or are decoys. A decoy has light damage that the burst's shards could account
-// for.
+// more wrong byte, or are decoys.
 fn archive_with_decoys(edit rng: random.Rng) -> Archive {
   code = Code { data_shards: rng.between(1, 3), parity_shards: rng.between(4, 5) }
   (parity, size) = (code.parity_shards, 40)
@@ -1399,12 +1404,9 @@ fn archive_with_decoys(edit rng: random.Rng) -> Archive {
   }
 
   for at in rng.sample(List.filled_by(size, at => at), rng.between(1, 4)) {
-    // This sound column is zero but for the burst's shards and two others.
-    var column = Matrix.zeros(code.shard_count(), 1)
-    column.row(order[parity])[0] = u8(1 + rng.below(255))
-    code.rebuild(edit column, order[..parity])
+    decoy = decoy_bytes(code, order, edit rng)
     for shard in if rng.chance(0.8) { order[parity - 1..parity + 1] } else { bad[..1] } {
-      files[shard][at] ^= column.row(shard)[0]
+      files[shard][at] ^= decoy[shard]
     }
   }
 
@@ -1412,7 +1414,7 @@ fn archive_with_decoys(edit rng: random.Rng) -> Archive {
   Archive { parity, shard_bytes: size, files }
 }
 
-test "they're the model's wherever light damage falls beside a burst" with scenarios {
+test "runs match the model wherever light damage falls beside a burst" with scenarios {
   set_time_limit(120s)
   var rng = random.new(1), windows = List<run_model.Window>()
   for _ in 0..100 {
@@ -1450,13 +1452,10 @@ fn archive_to_search(edit rng: random.Rng) -> Archive {
     }
 
     for at in [0, middle, columns.width - 1].filter(_ => rng.chance(0.4)) {
-      // This sound column is zero but for the burst's shards and two others. So with those two
-      // wrong, the burst has an answer for it, and the next burst may have another.
-      var decoy = Matrix.zeros(code.shard_count(), 1)
-      decoy.row(order[parity])[0] = u8(1 + rng.below(255))
-      code.rebuild(edit decoy, order[..parity])
+      // The burst has an answer for a decoy, and the next burst may have another.
+      decoy = decoy_bytes(code, order, edit rng)
       if rng.chance(0.7) { columns.set_column(at, sound.column(start + at)) }
-      for shard in order[parity - 1..parity + 1] { columns.row(shard)[at] ^= decoy.row(shard)[0] }
+      for shard in order[parity - 1..parity + 1] { columns.row(shard)[at] ^= decoy[shard] }
     }
 
     for shard, edit file in files {
@@ -1473,7 +1472,7 @@ fn archive_to_search(edit rng: random.Rng) -> Archive {
   Archive { parity, shard_bytes: size, files }
 }
 
-test "they're the model's wherever bursts meet" with scenarios {
+test "runs match the model wherever bursts meet" with scenarios {
   set_time_limit(120s)
   var rng = random.new(1), windows = List<run_model.Window>()
   for _ in 0..150 {
@@ -1517,7 +1516,7 @@ fn archive_cut_in_a_burst(lead: Size, edit rng: random.Rng) -> Archive {
   Archive { parity, shard_bytes: lead + size, files }
 }
 
-test "they're the model's wherever shards end in a burst" with scenarios {
+test "runs match the model wherever shards end in a burst" with scenarios {
   set_time_limit(120s)
   var rng = random.new(1), windows = List<run_model.Window>()
   for _ in 0..200 {
@@ -1532,7 +1531,7 @@ test "they're the model's wherever shards end in a burst" with scenarios {
   )
 }
 
-test "they're the model's if shards end just past the edge of a stripe" (seed: u32) with scenarios {
+test "a run matches the model if shards end just past a stripe's edge" (seed: u32) with scenarios {
   var rng = random.new(seed)
   lead = repair.max_windows_per_stripe - 20 + rng.below(3)
   _ = expect_as_modeled(archive_cut_in_a_burst(lead, edit rng), 1)
@@ -1542,7 +1541,7 @@ test "they're the model's if shards end just past the edge of a stripe" (seed: u
 test "a long burst that's repaired without a shard is also repaired with part of it"
     with scenarios {
   var rng = random.new(each(0..40))
-  scenarios.run(main, autostart: false, files: [("scans", rng.bytes(1000))], () => {
+  with_scans(rng.bytes(1000), () => {
     expect run_command("encode scans --out sound") == CommandResult {}
     code = Code { data_shards: 10, parity_shards: 6 }
     order = shuffled_shards(code, edit rng).map(index => archive.shard_name(code, index))
@@ -1565,18 +1564,13 @@ test "a file is encoded, aged and repaired, and the copy can't be overwritten" w
     write_file("leaf", "Leaf 7 of the Golden Light Sutra.")
     expect run_command("encode leaf --data 2 --parity 4 --out discs") == CommandResult {}
     age("discs data-000 parity-001 --start 3 --length 9 --out aged")
-    expect run_command("repair aged --out fixed") == CommandResult {
-      stdout: """
-        data-000: 9 wrong bytes, repaired
-        parity-001: 9 wrong bytes, repaired
-        All damage was within the ordinary limit, and has been repaired.\n
-        """,
-    }
+    expect run_command("repair aged --out fixed")
+      == repaired(["data-000: 9 wrong bytes, repaired", "parity-001: 9 wrong bytes, repaired"])
 
-    repaired = copy_in("fixed")
-    expect repaired[..6] == (names[..2] + names[4..]).map(name => shard("discs", name))
+    before = copy_in("fixed")
+    expect before[..6] == (names[..2] + names[4..]).map(name => shard("discs", name))
     expect run_command("repair discs --out fixed") == trouble(`"fixed": it already exists`)
-    expect copy_in("fixed") == repaired
+    expect copy_in("fixed") == before
   })
 }
 
@@ -1591,32 +1585,25 @@ test "wrong, missing and surplus bytes each get a total" with scenarios {
   ]
 
   with_shards(contents, () => {
-    expect run_command("repair aged --out fixed") == CommandResult {
-      stdout: """
-        data-001: 1 wrong byte, repaired
-        parity-000: 5 missing bytes, repaired
-        parity-003: 3 surplus bytes, repaired
-        All damage was within the ordinary limit, and has been repaired.\n
-        """,
-    }
+    expect run_command("repair aged --out fixed") == repaired([
+      "data-001: 1 wrong byte, repaired",
+      "parity-000: 5 missing bytes, repaired",
+      "parity-003: 3 surplus bytes, repaired",
+    ])
 
-    expect copy_in("fixed")[..6] == "ZeK0-i".bytes.map(letter => List.filled(12, letter))
+    expect_mended_to("ZeK0-i")
   })
 }
 
 test "unchecked repairs aren't suspect" with scenarios {
   with_shards(["", "", "KKKKKKKKKKKK", "", "------------", ""], () => {
-    write_manifest("aged", 2, 4, 24)
-    expect repair_and_list() == CommandResult {
-      exit_code: 3,
-      stdout: """
-        data-000: 12 missing bytes, unchecked
-        data-001: 12 missing bytes, unchecked
-        parity-001: 12 missing bytes, unchecked
-        parity-003: 12 missing bytes, unchecked
-        Every column now checks, but some repairs are less certain.\n
-        """,
-    }
+    write_file("aged/archive.json", manifest(2, 4, 24))
+    expect repair_and_list() == less_certain([
+      "data-000: 12 missing bytes, unchecked",
+      "data-001: 12 missing bytes, unchecked",
+      "parity-001: 12 missing bytes, unchecked",
+      "parity-003: 12 missing bytes, unchecked",
+    ])
 
     expect copy_in("listed")[..6] == "ZeK0-i".bytes.map(letter => List.filled(12, letter))
   })
@@ -1633,7 +1620,7 @@ test "a manifest that agrees only with a short shard is refused" with scenarios 
   ]
 
   with_shards(contents, () => {
-    write_manifest("aged", 2, 4, 10)
+    write_file("aged/archive.json", manifest(2, 4, 10))
     expect_refused("aged", "more shards have 12 bytes than the 5 that archive.json implies")
   })
 }
