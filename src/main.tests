@@ -5,16 +5,14 @@ import server/scenarios {
   CommandResult, check_concurrent, power_loss, read_file, read_file_bytes, remove_file, run_command,
   write_file,
 }
-import ./code { Shard }
-import ./matrix { Matrix }
 import ./model
-import ./run_model { Archive, Outcome }
-import ./samples { shuffled_shards, sound_shards, spoil_column }
+import ./samples { shuffled_shards }
 import ./scenes/helpers {
   age, copy_in, expect_mended_to, expect_refused, expect_refused_as_failed_copy, has_folder,
   less_certain, manifest, map_advice, map_lines, names, no_damage, repair_and_list, repaired, shard,
-  shards, trouble, unrepaired, with_archive, with_manifest, with_scans, with_shards,
+  shards, trouble, unrepaired, with_archive, with_scans, with_shards,
 }
+import ./scenes/random_archives { any_window }
 
 test "encode splits a file in order, pads it and adds parity" with scenarios {
   with_archive(0, () => {
@@ -1101,128 +1099,6 @@ test "of two repairs into one folder, only one goes ahead" with scenarios {
   })
 }
 
-// Makes a small archive with bursts that overlap, and some shards that are short or too long. Its
-// shards begin with `lead` zeros, which are sound and quick to model.
-fn any_archive(lead: Size, edit rng: random.Rng) -> Archive {
-  parity_shards = 1 + max(rng.below(5), rng.below(5))
-  code = Code { data_shards: 1 + rng.below(3), parity_shards }
-  size = 1 + rng.below(40)
-  sound = sound_shards(code, size, edit rng)
-  var files = List.filled_by(code.shard_count(), shard => copy sound.row(shard))
-  for _ in 0..=rng.below(3) {
-    start = rng.below(size)
-    end = min(start + 1 + rng.below(20), size)
-
-    // Half of the bursts are as heavy as pooling can manage.
-    bad_count = if rng.chance(0.5) { parity_shards - 1 } else { rng.below(parity_shards + 1) }
-
-    // With few values, columns often say the same thing, and some bytes are left right.
-    values = if rng.chance(0.3) { 3 } else { 256 }
-    for shard in shuffled_shards(code, edit rng)[..bad_count] {
-      for at in start..end { files[shard][at] ^= u8(rng.below(values)) }
-    }
-  }
-
-  files = files.map(file => List.filled(lead, u8(0)) + file)
-  odds = [0.0, 0.15, 0.15, 0.8][rng.below(4)]
-  for shard in shuffled_shards(code, edit rng)[1..] {
-    if not rng.chance(odds) { continue }
-    match rng.below(4) {
-      0 => files[shard].clear()
-      1 => files[shard].extend(rng.bytes(1 + rng.below(3)))
-      else => files[shard].truncate(lead + rng.below(size))
-    }
-  }
-
-  padding = rng.below(code.data_shards)
-  Archive { parity: code.parity_shards, shard_bytes: lead + size, files, padding }
-}
-
-fn any_window(edit rng: random.Rng) -> Int { [1, 2, 3, 5, 8, 4096][rng.below(6)] }
-
-// Checks a run with the search and one without, and returns the model's windows from both.
-fn expect_as_modeled(archive: Archive, window: Int) -> List<run_model.Window> {
-  searched = archive.windows(window, may_search: true)
-  whole = archive.windows(window, may_search: false)
-  expect_outcome(archive, "--window {window}", archive.report(searched))
-  expect_outcome(archive, "--window {window} --whole-windows", archive.report(whole))
-  if archive.is_refused() { [] } else { searched + whole }
-}
-
-fn expect_outcome(archive: Archive, options: Str, expected: Outcome) {
-  data_shards = archive.files.size - archive.parity
-  shard_names = List.filled_by(archive.files.size, index => archive.name_of(index))
-  with_manifest(manifest(data_shards, archive.parity, archive.content_bytes()), () => {
-    for index, file in archive.files {
-      if not file.is_empty() { write_file("aged/{shard_names[index]}", file) }
-    }
-
-    plain = run_command("repair aged --out fixed {options}")
-    listed = run_command("repair aged --out listed {options} --list-suspect")
-    exit_code = plain.exit_code
-    if archive.is_refused() {
-      expect listed == plain and not has_folder("listed")
-      expect exit_code == 2 and read_file("fixed/damage-map.tsv") is none
-    } else {
-      copies = shard_names.map(name => shard("fixed", name))
-      expect Outcome { exit_code, shards: copies, map_lines: map_lines() } == expected
-
-      printed = plain.stdout.lines().map(line => copy line)
-      expect printed[..printed.size - 1] == run_model.totals_of(expected.map_lines)
-      expect listed == with_list(plain, archive.suspect_lines(expected.map_lines))
-      for name in shard_names + ["damage-map.tsv", "archive.json"] {
-        expect shard("listed", name) == shard("fixed", name)
-      }
-
-      // A second run says that the copy is sound just if the first left no damage in it.
-      if exit_code == 1 {
-        expect_refused_as_failed_copy("fixed")
-      } else {
-        expect run_command("repair fixed --out again") == no_damage()
-      }
-    }
-
-    expect shard_names.map(name => read_file_bytes("aged/{name}") else []) == archive.files
-  })
-}
-
-fn with_list(plain: CommandResult, suspect_lines: [Text]) -> CommandResult {
-  lines = plain.stdout.lines().map(line => copy line)
-  closing = lines.size - 1
-  stdout = (lines[..closing] + suspect_lines + lines[closing..]).join("\n") + "\n"
-  CommandResult { ..plain, stdout }
-}
-
-test "a whole run's copy, map, totals, suspect list and exit code are the model's" (seed: u32)
-    with scenarios {
-  var rng = random.new(seed)
-  _ = expect_as_modeled(any_archive(0, edit rng), any_window(edit rng))
-}
-
-test "a run matches the model across the edge of a stripe" (seed: u32) with scenarios {
-  var rng = random.new(seed)
-  window = 1 + rng.below(2)
-  lead = repair.max_windows_per_stripe * window - rng.below(12)
-  _ = expect_as_modeled(any_archive(lead, edit rng), window)
-}
-
-// Generated seeds could all be dull without anyone noticing.
-test "runs match the model for every status, and for pooling with neighbors" with scenarios {
-  set_time_limit(120s)
-  var rng = random.new(1), windows = List<run_model.Window>()
-  for _ in 0..300 {
-    (archive, window) = (any_archive(0, edit rng), any_window(edit rng))
-    windows += expect_as_modeled(archive, window)
-  }
-
-  for status in ["repaired", "less-certain", "unchecked", "doubtful", "unrepaired"] {
-    expect windows.any(window => window.status == status and not window.missing.is_empty())
-  }
-
-  expect windows.any(window => window.used_margins and window.missing.is_empty())
-  expect windows.any(window => window.used_margins and not window.missing.is_empty())
-}
-
 // This goes by the copy's bytes, and not by the model. Every column that's rebuilt checks.
 test "missing bytes are unrepaired just where the copy's columns still fail" (seed: u32)
     with scenarios {
@@ -1250,165 +1126,6 @@ test "missing bytes are unrepaired just where the copy's columns still fail" (se
 
     expect listed == failing
   })
-}
-
-// Returns a sound column that's zero but for the first `parity + 1` shards in this order. Adding
-// the last two of those bytes to a column makes it a decoy, which has light damage that a burst in
-// the other shards could account for.
-fn decoy_bytes(code: Code, order: [Shard], edit rng: random.Rng) -> List<u8> {
-  parity = code.parity_shards
-  var column = Matrix.zeros(code.shard_count(), 1)
-  column.row(order[parity])[0] = u8(1 + rng.below(255))
-  code.rebuild(edit column, order[..parity])
-  column.column(0)
-}
-
-// Makes an archive with a burst that takes pooling, and a few columns elsewhere that each have one
-// more wrong byte, or are decoys.
-fn archive_with_decoys(edit rng: random.Rng) -> Archive {
-  code = Code { data_shards: rng.between(1, 3), parity_shards: rng.between(4, 5) }
-  (parity, size) = (code.parity_shards, 40)
-  sound = sound_shards(code, size, edit rng)
-  var files = List.filled_by(code.shard_count(), shard => copy sound.row(shard))
-  order = shuffled_shards(code, edit rng)
-  bad = order[..parity - 1]
-  start = rng.below(size - 6)
-  for shard in bad {
-    for at in start..start + 6 { files[shard][at] ^= u8(rng.below(256)) }
-  }
-
-  for at in rng.sample(List.filled_by(size, at => at), rng.between(1, 4)) {
-    decoy = decoy_bytes(code, order, edit rng)
-    for shard in if rng.chance(0.8) { order[parity - 1..parity + 1] } else { bad[..1] } {
-      files[shard][at] ^= decoy[shard]
-    }
-  }
-
-  if parity == 5 and rng.chance(0.6) { files[bad[0]].truncate(rng.below(2) * rng.below(size)) }
-  Archive { parity, shard_bytes: size, files }
-}
-
-test "runs match the model wherever light damage falls beside a burst" with scenarios {
-  set_time_limit(120s)
-  var rng = random.new(1), windows = List<run_model.Window>()
-  for _ in 0..100 {
-    (archive, window) = (archive_with_decoys(edit rng), [13, 20, 4096][rng.below(3)])
-    windows += expect_as_modeled(archive, window).filter(modeled => not modeled.is_searched)
-  }
-
-  expect windows.any(window => not window.lone.is_empty() and not window.overruled.is_empty())
-  expect windows.any(window => not window.lone.is_empty() and not window.missing.is_empty())
-  expect windows.any(window => not window.lone.is_empty() and window.start > 0)
-}
-
-// Makes an archive with bursts that follow closely on each other or overlap, and with stray bytes
-// and decoys among them.
-fn archive_to_search(edit rng: random.Rng) -> Archive {
-  code = Code { data_shards: rng.between(1, 2), parity_shards: rng.between(2, 5) }
-  (parity, size) = (code.parity_shards, 50)
-  sound = sound_shards(code, size, edit rng)
-  var files = List.filled_by(code.shard_count(), shard => copy sound.row(shard))
-  short = shuffled_shards(code, edit rng)[..Int(parity > 2 and rng.chance(0.4))]
-  var start = rng.below(4)
-  while start < size {
-    order = short + shuffled_shards(code, edit rng).filter(shard => not short.has(shard))
-    end = min(start + rng.between(2 * parity - 1, 6 * parity), size)
-    var columns = sound.columns(start, end)
-    for at in 0..columns.width {
-      spoil_column(edit columns, order[..parity - 1], at, edit rng)
-    }
-
-    // A gap with room for a lone column.
-    middle = columns.width / 2
-    if rng.chance(0.5) and middle > 2 * parity {
-      (first, last) = (middle - 2 * parity, min(middle + 2 * parity + 1, columns.width))
-      columns.set_columns(first, sound.columns(start + first, start + last))
-    }
-
-    for at in [0, middle, columns.width - 1].filter(_ => rng.chance(0.4)) {
-      // The burst has an answer for a decoy, and the next burst may have another.
-      decoy = decoy_bytes(code, order, edit rng)
-      if rng.chance(0.7) { columns.set_column(at, sound.column(start + at)) }
-      for shard in order[parity - 1..parity + 1] { columns.row(shard)[at] ^= decoy[shard] }
-    }
-
-    for shard, edit file in files {
-      for at in start..end {
-        file[at] ^= columns.row(shard)[at - start] ^ sound.row(shard)[at]
-      }
-    }
-
-    start = if end < size { end - 1 + rng.below(3) } else { size }
-  }
-
-  for _ in 0..rng.below(3) { files[rng.below(files.size)][rng.below(size)] ^= 1 }
-  for shard in short { files[shard].truncate(rng.below(2) * rng.below(size)) }
-  Archive { parity, shard_bytes: size, files }
-}
-
-test "runs match the model wherever bursts meet" with scenarios {
-  set_time_limit(120s)
-  var rng = random.new(1), windows = List<run_model.Window>()
-  for _ in 0..150 {
-    (archive, window) = (archive_to_search(edit rng), [3, 16, 30, 4096, 4096][rng.below(5)])
-    windows += expect_as_modeled(archive, window).filter(modeled => modeled.is_searched)
-  }
-
-  for status in ["less-certain", "doubtful"] {
-    confirming =
-      windows.filter(window => window.status == status and not window.confirmed.is_empty())
-    expect confirming.any(window => not window.missing.is_empty() and window.start > 0)
-    expect confirming.any(window => not window.overruled.is_empty())
-  }
-
-  expect windows.any(window => not window.lone.is_empty())
-  expect windows.any(window => not window.tied.is_empty())
-}
-
-// Makes an archive with a burst that begins near where some shards end. Those may be wrong too, and
-// there may be a stray byte, or a shard that's missing. The shards begin with `lead` zeros.
-fn archive_cut_in_a_burst(lead: Size, edit rng: random.Rng) -> Archive {
-  code = Code { data_shards: rng.between(1, 2), parity_shards: rng.between(3, 6) }
-  (parity, cut) = (code.parity_shards, 20)
-  size = cut + [rng.between(1, 2 * parity), 20][rng.below(2)]
-  var found = sound_shards(code, size, edit rng)
-  order = shuffled_shards(code, edit rng)
-  short = order[..[1, 1, 2, 3][rng.below(4)]]
-  bad = order[rng.below(min(short.size + 1, parity))..parity - Int(rng.chance(0.9))]
-  for at in cut - rng.between(1, 3)..size { spoil_column(edit found, bad, at, edit rng) }
-  if rng.chance(0.4) {
-    spoil_column(edit found, rng.sample(order, 1), rng.below(size), edit rng)
-  }
-
-  var files =
-    List.filled_by(code.shard_count(), shard => List.filled(lead, u8(0)) + found.row(shard))
-  for index, shard in short {
-    end = if index == 0 { cut } else { cut + rng.below(2 * parity + 2) }
-    files[shard].truncate(if index > 0 and rng.chance(0.4) { 0 } else { lead + end })
-  }
-
-  Archive { parity, shard_bytes: lead + size, files }
-}
-
-test "runs match the model wherever shards end in a burst" with scenarios {
-  set_time_limit(120s)
-  var rng = random.new(1), windows = List<run_model.Window>()
-  for _ in 0..200 {
-    (archive, window) = (archive_cut_in_a_burst(0, edit rng), any_window(edit rng))
-    windows += expect_as_modeled(archive, window)
-  }
-
-  expect windows.any(window => window.ending.size > 1)
-  expect windows.any(window => not window.ending.is_empty() and not window.missing.is_empty())
-  expect windows.any(
-    window => not window.ending.is_empty() and window.start + window.columns.size < 20
-  )
-}
-
-test "a run matches the model if shards end just past a stripe's edge" (seed: u32) with scenarios {
-  var rng = random.new(seed)
-  lead = repair.max_windows_per_stripe - 20 + rng.below(3)
-  _ = expect_as_modeled(archive_cut_in_a_burst(lead, edit rng), 1)
 }
 
 // This goes by the original bytes, and not by the model.
