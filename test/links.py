@@ -7,16 +7,12 @@ the simulated one doesn't.
 import os
 import random
 import shutil
-import subprocess
 from pathlib import Path
+
+from helpers import encode, expect, run
 
 rng = random.Random(1)
 top = Path.cwd()
-
-
-def run(*arguments):
-    done = subprocess.run([os.environ["PROGRAM"], *arguments], capture_output=True, text=True)
-    return done.returncode, done.stdout, done.stderr
 
 
 def link(at, target):
@@ -66,9 +62,8 @@ def check(name, command):
         hop.unlink()
 
 
-Path("scans").write_bytes(rng.randbytes(20))
-assert run("encode", "scans", "--out", "plain", "--data", "2", "--parity", "2")[0] == 0
-assert run("repair", "plain", "--out", "sound")[0] == 0
+encode(rng.randbytes(20), 2, 2, "plain")
+expect(0, "repair", "plain", "--out", "sound")
 os.symlink("discs", "alias")
 for _ in range(25):
     for name in ["data-000", "parity-001", "archive.json", "damage-map.tsv"]:

@@ -1,26 +1,19 @@
 #!/usr/bin/env python3
 """Runs the built program, $PROGRAM, on long shards and on the widest codes."""
-import os
 import random
 import shutil
-import subprocess
 from pathlib import Path
+
+from helpers import encode, expect
 
 rng = random.Random(1)
 
 
-def run(expected_code, *arguments):
-    done = subprocess.run([os.environ["PROGRAM"], *map(str, arguments)], capture_output=True)
-    assert done.returncode == expected_code, (arguments, done)
-
-
 def check_repair(data, parity, shard_bytes, bad_count, exit_code, status):
     """Overwrites a long run in several shards, and compares the repair with the truth."""
-    Path("scans").write_bytes(rng.randbytes(data * shard_bytes))
-    run(0, "encode", "scans", "--out", "sound", "--data", data, "--parity", parity)
+    names = encode(rng.randbytes(data * shard_bytes), data, parity, "sound")
     shutil.copytree("sound", "aged")
 
-    names = [f"data-{i:03}" for i in range(data)] + [f"parity-{i:03}" for i in range(parity)]
     start, end = 1000, shard_bytes - 1000
     expected_map = ["shard\tstart\tend\tcount\tfault\tstatus"]
     for name in sorted(rng.sample(names, bad_count)):
@@ -36,7 +29,7 @@ def check_repair(data, parity, shard_bytes, bad_count, exit_code, status):
         truth = "aged"
         expected_map[1:] = [f"unknown\t{start}\t{end}\t{end - start}\tunresolved\t{status}"]
 
-    run(exit_code, "repair", "aged", "--out", "fixed")
+    expect(exit_code, "repair", "aged", "--out", "fixed")
     assert Path("fixed/damage-map.tsv").read_text().splitlines() == expected_map
     for name in names:
         assert Path("fixed", name).read_bytes() == Path(truth, name).read_bytes(), name

@@ -4,8 +4,9 @@ import os
 import random
 import resource
 import shutil
-import subprocess
 from pathlib import Path
+
+from helpers import encode, expect
 
 MAX_SLOWDOWN = 5
 
@@ -15,8 +16,7 @@ rng = random.Random(1)
 def cpu_seconds(expected_code, *arguments):
     """Other work on the machine would upset the time on the clock far more."""
     before = resource.getrusage(resource.RUSAGE_CHILDREN)
-    done = subprocess.run([os.environ["PROGRAM"], *map(str, arguments)], capture_output=True)
-    assert done.returncode == expected_code, (arguments, done)
+    expect(expected_code, *arguments)
     after = resource.getrusage(resource.RUSAGE_CHILDREN)
     return after.ru_utime + after.ru_stime - before.ru_utime - before.ru_stime
 
@@ -25,10 +25,8 @@ def make_archive(data, parity, columns, bad_count):
     """Spoils the whole of the first few shards, and returns all of the shards' names."""
     for folder in ["sound", "aged", "fixed", "whole"]:
         shutil.rmtree(folder, ignore_errors=True)
-    names = [f"data-{i:03}" for i in range(data)] + [f"parity-{i:03}" for i in range(parity)]
-    Path("scans").write_bytes(rng.randbytes(data * columns))
-    cpu_seconds(0, "encode", "scans", "--out", "sound", "--data", data, "--parity", parity)
-    cpu_seconds(0, "age", "sound", *names[:bad_count], "--out", "aged")
+    names = encode(rng.randbytes(data * columns), data, parity, "sound")
+    expect(0, "age", "sound", *names[:bad_count], "--out", "aged")
     return names
 
 

@@ -1,19 +1,13 @@
 #!/usr/bin/env python3
 """Checks the suspect list of the built program, $PROGRAM, on long maps and on the widest codes."""
-import os
 import random
 import re
 import shutil
-import subprocess
 from pathlib import Path
 
+from helpers import encode, expect
+
 rng = random.Random(1)
-
-
-def run(expected_code, *arguments):
-    done = subprocess.run([os.environ["PROGRAM"], *map(str, arguments)], capture_output=True)
-    assert (done.returncode, done.stderr) == (expected_code, b""), (arguments, done.stderr)
-    return done.stdout.decode().splitlines()
 
 
 def files_in(folder):
@@ -28,14 +22,13 @@ def suspect_lines(data, columns, content_bytes):
             is_suspect[int(start) : int(end)] = b"\1" * (int(end) - int(start))
 
     runs = re.finditer(b"\1+", (is_suspect * data)[:content_bytes])
-    return [f"suspect: {found.start()} up to {found.end()}" for found in runs]
+    return [f"suspect: {run.start()} up to {run.end()}" for run in runs]
 
 
 def check_list(data, parity, columns, spacing, *options):
     """Scatters wrong bytes over the shards, with a few columns in which every shard is wrong."""
     content_bytes = data * columns - rng.randrange(data)
-    Path("scans").write_bytes(rng.randbytes(content_bytes))
-    run(0, "encode", "scans", "--out", "aged", "--data", data, "--parity", parity)
+    encode(rng.randbytes(content_bytes), data, parity, "aged")
 
     shards = {path: bytearray(path.read_bytes()) for path in sorted(Path("aged").glob("*-*"))}
     contents = list(shards.values())
@@ -46,8 +39,8 @@ def check_list(data, parity, columns, spacing, *options):
     for path, shard in shards.items():
         path.write_bytes(shard)
 
-    plain = run(1, "repair", "aged", "--out", "plain", *options)
-    listed = run(1, "repair", "aged", "--out", "listed", "--list-suspect", *options)
+    plain = expect(1, "repair", "aged", "--out", "plain", *options)
+    listed = expect(1, "repair", "aged", "--out", "listed", "--list-suspect", *options)
     expected = suspect_lines(data, columns, content_bytes)
     print(f"{data} + {parity}: {len(expected)} runs")
     assert expected and listed == plain[:-1] + expected + plain[-1:]
